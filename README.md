@@ -1,0 +1,2 @@
+# mtrace
+A lossless compressor for memory traces. SPEC.md describes it.

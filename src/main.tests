@@ -1,0 +1,95 @@
+// These tests run the real main on a simulated machine.
+import server/scenarios { CommandResult, run_command }
+import ./framing { Format, header_size, signature_size }
+
+fn with_tool(scene: fn()) { scenarios.run(main, autostart: false, scene) }
+
+fn file_of(format: Format, blocks: [[u8]]) -> List<u8> {
+  var file = List<u8>()
+  trace_file.write(
+    format,
+    bytes => file.extend(bytes),
+    add_block => {
+      for records in blocks { add_block(records) }
+    },
+  )
+
+  file
+}
+
+fn with_byte(file: [u8], at: Size, byte: u8) -> List<u8> {
+  var changed = copy file
+  changed[at] = byte
+  changed
+}
+
+fn refusal(reason: Str) -> CommandResult {
+  CommandResult { exit_code: 1, stderr: "mtrace: the input is refused: {reason}\n" }
+}
+
+test "check counts the accesses, and its checksum ignores how they're cut into blocks"
+    with scenarios {
+  (first, second) = ("first record".bytes, "other record".bytes)
+  checksum = crc.crc64(0, concat([first, second])).hex(16)
+  expected = CommandResult { stdout: "raw trace, 2 accesses, checksum {checksum}\n" }
+  with_tool(() => {
+    expect run_command("check -", input: file_of(:raw, [first, second])) == expected
+    expect run_command("check -", input: file_of(:raw, [concat([first, second])])) == expected
+    expect run_command("check -", input: file_of(:raw, [])).stdout
+      == "raw trace, 0 accesses, checksum 0000000000000000\n"
+  })
+}
+
+test "a refusal says what's wrong, and where" with scenarios {
+  file = file_of(:raw, ["first record".bytes])
+  with_tool(() => {
+    expect run_command("check -", input: "") == refusal("it doesn't begin like a trace (at byte 0)")
+    expect run_command("check -", input: file[..36]) == refusal("it's cut short (at byte 36)")
+    expect run_command("check -", input: with_byte(file, 8, 2))
+      == refusal("a block's header doesn't match its checksum (at byte 8)")
+    expect run_command("check -", input: with_byte(file, 24, 0))
+      == refusal("a block doesn't match its checksum (at byte 8)")
+    expect run_command("check -", input: concat([file, file]))
+      == refusal("there's more data after the end of the trace (at byte 52)")
+  })
+}
+
+test "a file that's cut short or changed at any byte is refused" with scenarios {
+  file = file_of(each(Format.all), ["first record".bytes, List.filled(60, u8(0))])
+  with_tool(() => {
+    expect run_command("check -", input: file).exit_code == 0
+    for at, byte in file {
+      expect run_command("check -", input: file[..at]).exit_code == 1
+      expect run_command("check -", input: with_byte(file, at, byte ^ 0x11)).exit_code == 1
+    }
+  })
+}
+
+test "a block that was dropped, repeated or moved is refused" with scenarios {
+  file = file_of(:raw, ["first record".bytes, "other record".bytes])
+  block_size = header_size + record_size
+  (signature, rest) = (file[..signature_size], file[signature_size..])
+  (first, second) = (rest[..block_size], rest[block_size..2 * block_size])
+  end = rest[2 * block_size..]
+  with_tool(() => {
+    expect run_command("check -", input: concat([signature, first, second, end])).exit_code == 0
+    for blocks in [
+      concat([first]),
+      concat([second]),
+      concat([second, first]),
+      concat([first, first, second]),
+    ] {
+      result = run_command("check -", input: concat([signature, blocks, end]))
+      expect result.exit_code == 1 and result.stderr.contains("header doesn't match")
+    }
+  })
+}
+
+test "a wrong command line exits with 2, and a missing file with 3" with scenarios {
+  with_tool(() => {
+    expect run_command("").exit_code == 2
+    expect run_command("check").exit_code == 2
+    expect run_command("check x")
+      == CommandResult { exit_code: 3, stderr: "mtrace: \"x\": no such file or folder\n" }
+  })
+}
