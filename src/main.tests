@@ -89,7 +89,17 @@ test "a wrong command line exits with 2, and a missing file with 3" with scenari
   with_tool(() => {
     expect run_command("").exit_code == 2
     expect run_command("check").exit_code == 2
+    expect run_command("generate a -n -1").exit_code == 2
+    expect run_command("generate a -w naps").exit_code == 2
     expect run_command("check x")
       == CommandResult { exit_code: 3, stderr: "mtrace: \"x\": no such file or folder\n" }
+  })
+}
+
+test "generate writes exactly the accesses that were asked for" with scenarios {
+  count = each(0, 1, max_count, max_count + 1)
+  with_tool(() => {
+    expect run_command("generate raw -w sweeps -n {count}") == CommandResult {}
+    expect run_command("check raw").stdout.starts_with("raw trace, {count} accesses,")
   })
 }
