@@ -6,6 +6,8 @@ pub table Problem   | message: LogLine {
   header_checksum   | "a block's header doesn't match its checksum"
   impossible_header | "a block's header has an impossible count or size"
   payload_checksum  | "a block doesn't match its checksum"
+  bad_codes         | "a block's codes don't make sense"
+  records_checksum  | "a block's restored accesses don't match their checksum"
   trailing_bytes    | "there's more data after the end of the trace"
 }
 

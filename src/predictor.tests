@@ -1,4 +1,5 @@
 import random
+import ./samples { Step, accesses_of }
 
 fn at(instruction: u32, address: Int) -> Access { Access { instruction, address: u64(address) } }
 
@@ -50,18 +51,9 @@ test "the exit from a loop costs one surprise, which spells nothing out" {
     == [Surprise { instruction: :successor, address: :predicted(:stride) }]
 }
 
-// With so few values, the tables are often right, and often only just wrong.
-type Small = Int where 0 <= it < 4
-type Step = near(Small, Small) | anywhere(Access)
-
 test "both sides have the same state after each access" (steps: List<Step>) {
   var encoder = Predictor.new(), decoder = Predictor.new()
-  for step in steps {
-    access = match step {
-      :near(instruction, address) => at(u32(4 * instruction), 8 * address)
-      :anywhere(access) => access
-    }
-
+  for access in accesses_of(steps) {
     expect decoder.decode(encoder.encode(access)) == access
     expect decoder == encoder
   }

@@ -1,0 +1,158 @@
+// Codes a block of records as the surprises among them, and the number of hits before each. The
+// hits after the last surprise aren't written, since the block's header has its count.
+//
+// A surprise begins with a tag:
+//
+//   bits 0-1  the instruction: 0 as expected, 1 the successor, 2 the older successor, 3 spelled
+//   bits 2-5  the address: 0 to 4 name a Source, and 8 to 15 mean that it's spelled in 1 to 8 bytes
+//   bits 6-7  the hits before it: 0, 1 or 2, or 3 for a longer run
+//
+// Then come whichever of these the tag calls for:
+//
+//   a longer run, less 3, in LEB128
+//   a spelled instruction, in 4 bytes, little-endian
+//   a spelled address, as the zigzag code of its distance, little-endian
+//
+// A block's payload is the CRC-32C of its records, little-endian, and then those codes. If they'd
+// be no shorter than the records, it has the records in their place. The predictor learns from the
+// block either way, and carries on into the next one.
+
+must not panic
+
+import crc
+import leb128
+import ./access { record_size }
+import ./damage { Problem }
+import ./framing { Count, max_count }
+import ./predictor { AddressClue, InstructionClue, Predictor, Source, Surprise }
+
+const checksum_size = 4
+const long_run = 3
+const spelled_instruction = 3
+const first_spelled_address = 8
+
+// Replaces `payload` with that of a block that has these records.
+pub fn encode(edit predictor: Predictor, records: [u8], edit payload: List<u8>) {
+  require records.size % record_size == 0, records.size <= max_count * record_size
+
+  payload.clear()
+  payload.put_le32(crc.crc32c(0, records))
+
+  var hits: Size = 0
+  for index in 0..records.size / record_size {
+    if predictor.encode(access.load(records, index)) is some(surprise) {
+      put_surprise(edit payload, hits, surprise)
+      hits = 0
+    } else {
+      hits += 1
+    }
+  }
+
+  if payload.size - checksum_size >= records.size {
+    payload.truncate(checksum_size)
+    payload.extend(records)
+  }
+}
+
+// Fills `records`, which has to have the block's size, from the block's payload.
+pub fn decode(edit predictor: Predictor, payload: [u8], edit records: [u8]) fails Problem {
+  require records.size % record_size == 0
+
+  checksum = payload.le32(0) else fail :bad_codes
+  body = payload[checksum_size..]
+  if body.size == records.size {
+    records.copy_from(body)
+    for index in 0..records.size / record_size { _ = predictor.encode(access.load(body, index)) }
+  } else {
+    decode_codes(edit predictor, body, edit records)
+  }
+
+  // The payload's own checksum can't tell whether this side's predictor is in step.
+  if crc.crc32c(0, records) != checksum { fail :records_checksum }
+}
+
+fn decode_codes(edit predictor: Predictor, codes: [u8], edit records: [u8]) fails Problem {
+  count = records.size / record_size
+  var at: Size = 0, done = 0
+  while at < codes.size {
+    (hits, surprise) = read_surprise(codes, edit at) else fail :bad_codes
+    if hits >= count - done { fail :bad_codes }
+
+    decode_hits(edit predictor, edit records, done, done + hits)
+    predictor.decode(surprise).store(edit records, done + hits)
+    done += hits + 1
+  }
+
+  decode_hits(edit predictor, edit records, done, count)
+}
+
+inline fn decode_hits(edit predictor: Predictor, edit records: [u8], first: Size, end: Size) {
+  for index in first..end { predictor.decode(none).store(edit records, index) }
+}
+
+inline fn put_surprise(edit codes: List<u8>, hits: Size, surprise: Surprise) {
+  instruction_code = match surprise.instruction {
+    :expected => 0
+    :successor => 1
+    :older_successor => 2
+    :spelled(_) => spelled_instruction
+  }
+
+  address_code = match surprise.address {
+    :predicted(source) => Int(source)
+    :spelled(distance) => first_spelled_address + spelled_size(zigzag(distance)) - 1
+  }
+
+  codes.push(u8(instruction_code + 4 * address_code + 64 * min(hits, long_run)))
+  if hits >= long_run { leb128.put(edit codes, u64(hits - long_run)) }
+  if surprise.instruction is :spelled(word) { codes.put_le32(word) }
+  if surprise.address is :spelled(distance) {
+    // Writing all eight bytes and dropping the high ones takes no branch.
+    end = codes.size + spelled_size(zigzag(distance))
+    codes.put_le64(zigzag(distance))
+    codes.truncate(end)
+  }
+}
+
+// Reads what `put_surprise` wrote. Returns none if it's cut short, or isn't a valid code.
+inline fn read_surprise(codes: [u8], edit at: Size) -> (Count, Surprise)? {
+  tag = Int(try codes.get(at))
+  at += 1
+
+  var hits: Count = tag / 64
+  if hits == long_run {
+    var end: Int = at
+    more = try leb128.read(codes, edit end)
+    hits = try Count.of(i128(more) + long_run)
+    at = end
+  }
+
+  instruction: InstructionClue = match tag % 4 {
+    0 => :expected
+    1 => :successor
+    2 => :older_successor
+    else => {
+      word = try codes.le32(at)
+      at += 4
+      :spelled(word)
+    }
+  }
+
+  address_code = tag / 4 % 16
+  address: AddressClue = if address_code < first_spelled_address {
+    :predicted(try Source.all.get(address_code))
+  } else {
+    spelled = try codes.slice(at, at + address_code - first_spelled_address + 1)
+    at += spelled.size
+    :spelled(from_zigzag(spelled.load_le64_padded()))
+  }
+
+  (hits, Surprise { instruction, address })
+}
+
+inline fn spelled_size(code: u64) -> Int { ((code | 1).bit_width() + 7) / 8 }
+
+// A small distance has a small code, whether it's forward or backward.
+inline fn zigzag(distance: u64) -> u64 { leb128.zigzag(Int.wrap(distance)) }
+
+inline fn from_zigzag(code: u64) -> u64 { u64.wrap(leb128.from_zigzag(code)) }

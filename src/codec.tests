@@ -1,0 +1,114 @@
+import ./access { Access }
+import ./processor { Workload }
+import ./samples { Step, accesses_of, generated, records_of }
+
+fn codes_of(hits: Size, surprise: Surprise) -> List<u8> {
+  var codes = List<u8>()
+  put_surprise(edit codes, hits, surprise)
+  codes
+}
+
+fn decoded(payload: [u8], count: Count) -> List<u8> {
+  var decoder = Predictor.new(), records = List.filled(count * record_size, u8(0))
+  decode(edit decoder, payload, edit records)
+  records
+}
+
+// Passes the blocks through one encoder and one decoder, and returns the sizes of their payloads.
+fn round_trip(blocks: [[u8]]) -> List<Int> {
+  var encoder = Predictor.new(), decoder = Predictor.new(), payload = List<u8>()
+  blocks.map(records => {
+    encode(edit encoder, records, edit payload)
+    var restored = List.filled(records.size, u8(0xaa))
+    decode(edit decoder, payload, edit restored)
+    expect restored == records
+    expect decoder == encoder
+    expect payload.size <= checksum_size + records.size
+    payload.size
+  })
+}
+
+test "the codes, worked by hand" {
+  expect codes_of(2, Surprise { instruction: :successor, address: :predicted(:follower) })
+    == [0b10_0010_01]
+  expect codes_of(303, Surprise { instruction: :spelled(0x0403_0201), address: :spelled(256) })
+    == [0b11_1001_11, 0xac, 0x02, 1, 2, 3, 4, 0x00, 0x02]
+  expect codes_of(0, Surprise { instruction: :expected, address: :spelled(u64.wrap(-8)) })
+    == [0b00_1000_00, 15]
+}
+
+test "a surprise reads back, but not if it's cut short" (hits: Count, surprise: Surprise) {
+  codes = codes_of(hits, surprise)
+  var at: Size = 0
+  expect read_surprise(codes + [0xff; 8], edit at) == (hits, surprise) and at == codes.size
+  for size in 0..codes.size {
+    at = 0
+    expect read_surprise(codes[..size], edit at) is none
+  }
+}
+
+test "a distance reads back at the edge of every size" {
+  for bit in 0..64 {
+    edge = u64(1) << bit
+    for distance in [edge, edge - 1, u64(0) -% edge, ~edge] {
+      surprise = Surprise { instruction: :expected, address: :spelled(distance) }
+      var at: Size = 0
+      expect read_surprise(codes_of(0, surprise), edit at) == (0, surprise)
+    }
+  }
+}
+
+test "any blocks come back, with the predictors in step" (first: List<Step>, second: List<Step>) {
+  records = records_of(accesses_of(first))
+  _ = round_trip([records, records_of(accesses_of(second)), records])
+}
+
+test "each workload comes back" {
+  records = generated(each(Workload.all), 1, 3 * max_count)
+  _ = round_trip(records.chunks(max_count * record_size).list())
+}
+
+test "a full block of hits is just its checksum" {
+  records = records_of(List.filled(max_count, Access { instruction: 40, address: 1000 }))
+  expect round_trip([records, records])[1] == checksum_size
+}
+
+test "a random block is stored, and still learned from" {
+  records = generated(:random, 1, 100)
+  sizes = round_trip([records, records])
+  expect sizes[0] == checksum_size + records.size
+  expect sizes[1] < records.size / 10
+}
+
+test "codes that are exactly as long as the records aren't mistaken for them" {
+  // This takes a tag, an instruction and seven bytes of distance.
+  records = records_of([Access { instruction: 40, address: 1 << 50 }])
+  expect round_trip([records]) == [checksum_size + record_size]
+}
+
+test "codes that make no sense are refused" {
+  checksum = crc.crc32c(0, [0; 2 * record_size]).le_bytes()
+  expect decoded(concat([checksum, [0b01_0000_00]]), 2) == [0; 2 * record_size]
+
+  expect decoded(checksum[..3], 2) fails :bad_codes
+  expect decoded(concat([checksum, [0b10_0000_00]]), 2) fails :bad_codes  // Too many hits.
+  expect decoded(concat([checksum, [0, 0, 0]]), 2) fails :bad_codes       // Too many surprises.
+  expect decoded(concat([checksum, [0b00_0101_00]]), 2) fails :bad_codes  // No such source.
+  expect decoded(concat([checksum, [0b11_0000_00], [0xff; 9], [1]]), 2) fails :bad_codes
+}
+
+test "a decoder that has missed a block is caught by the checksum" {
+  records = generated(:sweeps, 1, 200)
+  var encoder = Predictor.new(), payload = List<u8>()
+  for block in records.chunks(100 * record_size) { encode(edit encoder, block, edit payload) }
+  expect decoded(payload, 100) fails :records_checksum
+}
+
+test "a changed payload is refused, or means the same" (steps: List<Step>, at: u16, byte: u8) {
+  records = records_of(accesses_of(steps))
+  var encoder = Predictor.new(), payload = List<u8>()
+  encode(edit encoder, records, edit payload)
+  payload[Int(at) % payload.size] = byte
+  restored = decoded(payload, records.size / record_size) catch _ { return }
+  expect restored == records
+}
