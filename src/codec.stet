@@ -31,6 +31,8 @@ const long_run = 3
 const spelled_instruction = 3
 const first_spelled_address = 8
 
+pub fn max_payload_size(count: Count) -> Size { checksum_size + count * record_size }
+
 // Replaces `payload` with that of a block that has these records.
 pub fn encode(edit predictor: Predictor, records: [u8], edit payload: List<u8>) {
   require records.size % record_size == 0, records.size <= max_count * record_size

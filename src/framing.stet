@@ -10,12 +10,13 @@
 // The last one lets a reader trust the size before it uses it. Since it runs on from block to
 // block, it also catches a block that was dropped, repeated or moved.
 //
-// In a raw trace, the payload is the block's records.
+// In a raw trace, the payload is the block's records. codec.stet describes a compressed one's.
 
 must not panic
 
 import crc
 import ./access { record_size }
+import ./codec
 import ./damage { Problem }
 
 pub const signature_size = 8
@@ -28,6 +29,7 @@ pub type Count = Int where 0 <= it <= max_count
 
 pub table Format | signature: Str {
   raw            | "MTRACE1R"
+  compressed     | "MTRACE1C"
 }
 
 pub fn format_of(signature: [u8]) -> Format? {
@@ -39,8 +41,11 @@ pub fn format_of(signature: [u8]) -> Format? {
 }
 
 fn Format.allows(self, count: Count, payload_size: u32) -> Bool {
+  if count == 0 { return payload_size == 0 }
+
   match self {
     :raw => payload_size == count * record_size
+    :compressed => payload_size <= codec.max_payload_size(count)
   }
 }
 

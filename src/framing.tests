@@ -18,6 +18,12 @@ test "a raw block has exactly its records" {
   expect seal_and_open(:raw, 2, each(0, 12, 23, 25, 36)) fails :impossible_header
 }
 
+test "a compressed block is at most four bytes longer than its records" {
+  expect seal_and_open(:compressed, 2, each(4, 28)).count == 2
+  expect seal_and_open(:compressed, 2, 29) fails :impossible_header
+  expect seal_and_open(:compressed, 0, 4) fails :impossible_header
+}
+
 test "a count over the limit is refused, even with the right checksum" {
   var header = [u8(0); header_size], chain = Chain.new(:raw)
   header.store_le32(0, max_count + 1)

@@ -5,14 +5,17 @@ import crc
 import io
 import ./access { record_size }
 import ./damage { Damaged }
-import ./framing { max_count }
+import ./framing { Format, max_count }
 import ./processor { Processor, Workload }
 import ./trace_file
 
-// Generates and checks memory traces. A file that's named - is standard input or output.
+// Generates, compresses, restores and checks memory traces. A file that's named - is standard input
+// or output.
 type Command =
   | generate(output: cli.FileOrDash, Generate)  // run the processor, and write its raw trace
-  | check(input: cli.FileOrDash)                // verify a trace, and print its length and checksum
+  | compress(input: cli.FileOrDash, output: cli.FileOrDash)  // compress a raw trace
+  | restore(input: cli.FileOrDash, output: cli.FileOrDash)  // restore a compressed trace
+  | check(input: cli.FileOrDash)  // verify a trace, and print its length and checksum
 
 data Generate {
   accesses: Size = 1_000_000,   // how many accesses to write
@@ -35,6 +38,24 @@ fn generate(output: cli.FileOrDash, options: Generate) {
   }))
 }
 
+// Either of these usually means that the files were named in the wrong order, or one was named
+// twice.
+type Mistake = already(Format) | same_file
+
+// Rewrites a trace in the other format, with the same blocks.
+fn convert(input: cli.FileOrDash, output: cli.FileOrDash, format: Format) {
+  if input.path() is some(from) and output.path() is some(to) and io.is_same_file(from, to) {
+    fail Mistake.same_file
+  }
+
+  var reader = trace_file.Reader.new(io.reader_or_stdin(input.path()))
+  if reader.format() == format { fail Mistake.already(format) }
+
+  io.save_or_print(output.path(), add => {
+    trace_file.write(format, add, add_block => reader.each_block(add_block))
+  })
+}
+
 fn check(input: cli.FileOrDash) {
   var reader = trace_file.Reader.new(io.reader_or_stdin(input.path()))
   var count = 0, checksum = u64(0)
@@ -49,6 +70,8 @@ fn check(input: cli.FileOrDash) {
 fn run(command: Command) {
   match command {
     :generate(output, options) => generate(output, options)
+    :compress(input, output) => convert(input, output, :compressed)
+    :restore(input, output) => convert(input, output, :raw)
     :check(input) => check(input)
   }
 }
@@ -58,6 +81,8 @@ fn main() -> u8 {
   run(command) catch failure {
     return match failure {
       Damaged(damaged) => io.report(1, "mtrace: the input is refused: {damaged}")
+      Mistake(:already(format)) => io.report(2, "mtrace: the input is already a {format} trace")
+      Mistake(:same_file) => io.report(2, "mtrace: the output would replace the input")
       io.Error(error) => io.report(3, "mtrace: {error}")
     }
   }

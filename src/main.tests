@@ -1,5 +1,8 @@
 // These tests run the real main on a simulated machine.
-import server/scenarios { CommandResult, run_command }
+import server/scenarios {
+  CommandResult, check_all_or_nothing, read_file_bytes, run_command, write_file,
+}
+import ./samples { Step, accesses_of, generated, records_of }
 import ./framing { Format, header_size, signature_size }
 
 fn with_tool(scene: fn()) { scenarios.run(main, autostart: false, scene) }
@@ -101,5 +104,73 @@ test "generate writes exactly the accesses that were asked for" with scenarios {
   with_tool(() => {
     expect run_command("generate raw -w sweeps -n {count}") == CommandResult {}
     expect run_command("check raw").stdout.starts_with("raw trace, {count} accesses,")
+  })
+}
+
+test "each workload is restored byte for byte, and checks the same in both formats" with scenarios {
+  workload = each(Workload.all)
+  with_tool(() => {
+    expect run_command("generate raw -w {workload} -n {max_count + 100}") == CommandResult {}
+    expect run_command("compress raw small") == CommandResult {}
+    expect run_command("restore small back") == CommandResult {}
+    expect read_file_bytes("back") == read_file_bytes("raw")
+    expect run_command("check small").stdout
+      == run_command("check raw").stdout.replace("raw", "compressed")
+  })
+}
+
+test "any trace is restored, even an empty one" (blocks: List<List<Step>>) with scenarios {
+  records = blocks.map(steps => records_of(accesses_of(steps))).filter(block => block.size > 0)
+  raw = file_of(:raw, records.map(block => block[..]))
+  with_tool(() => {
+    expect run_command("compress - small", input: raw) == CommandResult {}
+    expect run_command("restore small back") == CommandResult {}
+    expect read_file_bytes("back") == raw
+  })
+}
+
+test "a damaged input leaves the output as it was" with scenarios {
+  (command, format) = each(("compress", Format.raw), ("restore", Format.compressed))
+  file = file_of(format, [generated(:loops, 1, 50), generated(:chases, 1, 50)])
+  damaged = each(copy file[..file.size - 1], with_byte(file, 99, ~file[99]), file + [0])
+  with_tool(() => {
+    write_file("kept", "old")
+    expect run_command("{command} - kept", input: damaged).exit_code == 1
+    expect read_file_bytes("kept") == copy "old".bytes
+    expect run_command("{command} - new", input: damaged).exit_code == 1
+    expect read_file_bytes("new") is none
+  })
+}
+
+test "a signature that's changed to the other format's is refused" with scenarios {
+  file = with_byte(file_of(:raw, []), signature_size - 1, 'C')
+  with_tool(() => {
+    expect run_command("check -", input: file)
+      == refusal("a block's header doesn't match its checksum (at byte 8)")
+  })
+}
+
+test "files that are named in the wrong order, or twice, are left alone" with scenarios {
+  (raw, small) = (file_of(:raw, ["first record".bytes]), file_of(:compressed, []))
+  with_tool(() => {
+    write_file("raw", raw)
+    write_file("small", small)
+    expect run_command("compress small raw")
+      == CommandResult { exit_code: 2, stderr: "mtrace: the input is already a compressed trace\n" }
+    expect run_command("restore raw small")
+      == CommandResult { exit_code: 2, stderr: "mtrace: the input is already a raw trace\n" }
+    expect run_command("compress raw ./raw")
+      == CommandResult { exit_code: 2, stderr: "mtrace: the output would replace the input\n" }
+    expect read_file_bytes("raw") == raw and read_file_bytes("small") == small
+  })
+}
+
+test "whatever fails, the output is the old file or the whole new one" with scenarios {
+  command = each("generate out -w sweeps -n 9", "compress raw out", "restore small out")
+  with_tool(() => {
+    write_file("raw", file_of(:raw, ["first record".bytes]))
+    write_file("small", file_of(:compressed, ["first record".bytes]))
+    write_file("out", file_of(:raw, []))
+    check_all_or_nothing(command, reads: ["check out"])
   })
 }

@@ -2,10 +2,25 @@
 
 import io
 import ./access { record_size }
+import ./codec
 import ./damage { Damaged, Problem }
-import ./framing { Chain, Count, Format, header_size, signature_size }
+import ./framing { Chain, Count, Format, header_size, max_count, signature_size }
+import ./predictor { Predictor }
 
-pub type Reader { input: io.Reader, chain: Chain }
+// What a compressed trace needs on either side: the predictor, and room for a block.
+type Coder { predictor: Predictor, buffer: List<u8> }
+
+fn coder_for(format: Format) -> Coder? {
+  match format {
+    :raw => none
+    :compressed => Coder {
+      predictor: Predictor.new(),
+      buffer: List.filled(max_count * record_size, u8(0)),
+    }
+  }
+}
+
+pub type Reader { input: io.Reader, chain: Chain, decoder: Coder? }
 
 pub fn Reader.new(take input: io.Reader) -> Reader {
   available = min(input.fill(signature_size), signature_size)
@@ -13,7 +28,7 @@ pub fn Reader.new(take input: io.Reader) -> Reader {
     else fail Damaged { problem: :not_a_trace, offset: 0 }
 
   input.skip(signature_size)
-  Reader { input, chain: Chain.new(format) }
+  Reader { input, chain: Chain.new(format), decoder: coder_for(format) }
 }
 
 pub fn Reader.format(self) -> Format { @chain.format }
@@ -42,7 +57,16 @@ fn Reader.read_block<E>(edit self, visit: fn([u8]) fails E) -> Bool {
   payload = @input.buffered()[header_size..block_size]
   header.verify(payload)
 
-  if not header.is_end() { visit(payload) }
+  if not header.is_end() {
+    if edit @decoder is some(decoder) {
+      edit records = decoder.buffer[..header.count * record_size]
+      codec.decode(edit decoder.predictor, payload, edit records)
+      visit(records)
+    } else {
+      visit(payload)
+    }
+  }
+
   @input.skip(block_size)
   not header.is_end()
 }
@@ -54,11 +78,18 @@ pub fn write<E>(
   add: fn([u8]) fails io.Error,
   fill: fn(fn([u8]) fails io.Error) fails E | io.Error,
 ) {
-  var chain = Chain.new(format)
+  var chain = Chain.new(format), encoder = coder_for(format)
   add(format.signature)
   fill(records => {
-    add(chain.seal(count_of(records), records))
-    add(records)
+    payload = if edit encoder is some(coder) {
+      codec.encode(edit coder.predictor, records, edit coder.buffer)
+      coder.buffer[..]
+    } else {
+      records
+    }
+
+    add(chain.seal(count_of(records), payload))
+    add(payload)
   })
 
   add(chain.seal(0, []))
