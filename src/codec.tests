@@ -1,4 +1,5 @@
 import ./access { Access }
+import ./plain_encoder { PlainEncoder }
 import ./processor { Workload }
 import ./samples { Step, accesses_of, generated, records_of }
 
@@ -15,10 +16,14 @@ fn decoded(payload: [u8], count: Count) -> List<u8> {
 }
 
 // Passes the blocks through one encoder and one decoder, and returns the sizes of their payloads.
+// The plain encoder has to agree on every byte.
 fn round_trip(blocks: [[u8]]) -> List<Int> {
   var encoder = Predictor.new(), decoder = Predictor.new(), payload = List<u8>()
+  var plain = PlainEncoder.new()
   blocks.map(records => {
     encode(edit encoder, records, edit payload)
+    expect payload == plain.payload(records)
+
     var restored = List.filled(records.size, u8(0xaa))
     decode(edit decoder, payload, edit restored)
     expect restored == records
@@ -66,6 +71,12 @@ test "any blocks come back, with the predictors in step" (first: List<Step>, sec
 test "each workload comes back" {
   records = generated(each(Workload.all), 1, 3 * max_count)
   _ = round_trip(records.chunks(max_count * record_size).list())
+}
+
+// The workloads' routines are too long for a short test to see one twice.
+test "a list that's walked again and again comes back" (nodes: List<Access>) {
+  walk = records_of(nodes.map(node => Access { ..node, instruction: 40 }))
+  _ = round_trip([walk, walk, walk, walk])
 }
 
 test "a full block of hits is just its checksum" {
