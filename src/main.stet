@@ -3,6 +3,8 @@
 import cli
 import crc
 import io
+import sockets
+import tasks
 import ./access { record_size }
 import ./damage { Damaged }
 import ./framing { Format, max_count }
@@ -26,11 +28,19 @@ data Generate {
 Command is cli.Cli
 Generate is cli.Cli { accesses as "-n --accesses", workload as "-w --workload" }
 
+type Interrupted {}
+
+// Reading and writing a file never wait, so without this a signal would go unnoticed.
+fn stop_if_interrupted() {
+  if not tasks.yield_now() { fail Interrupted {} }
+}
+
 fn generate(output: cli.FileOrDash, options: Generate) {
   var processor = Processor.new(options.workload, options.seed)
   var records = List.filled(max_count * record_size, u8(0))
   io.save_or_print(output.path(), add => trace_file.write(:raw, add, add_block => {
     for done in 0..options.accesses by max_count {
+      stop_if_interrupted()
       size = min(options.accesses - done, max_count) * record_size
       processor.fill(edit records[..size])
       add_block(records[..size])
@@ -52,7 +62,10 @@ fn convert(input: cli.FileOrDash, output: cli.FileOrDash, format: Format) {
   if reader.format() == format { fail Mistake.already(format) }
 
   io.save_or_print(output.path(), add => {
-    trace_file.write(format, add, add_block => reader.each_block(add_block))
+    trace_file.write(format, add, add_block => reader.each_block(records => {
+      stop_if_interrupted()
+      add_block(records)
+    }))
   })
 }
 
@@ -60,6 +73,7 @@ fn check(input: cli.FileOrDash) {
   var reader = trace_file.Reader.new(io.reader_or_stdin(input.path()))
   var count = 0, checksum = u64(0)
   reader.each_block(records => {
+    stop_if_interrupted()
     count += records.size / record_size
     checksum = crc.crc64(checksum, records)
   })
@@ -76,16 +90,26 @@ fn run(command: Command) {
   }
 }
 
-fn main() -> u8 {
-  command = cli.read<Command>("mtrace") catch e { return cli.report(e) }
+fn exit_code_of(command: Command) -> u8 {
   run(command) catch failure {
     return match failure {
       Damaged(damaged) => io.report(1, "mtrace: the input is refused: {damaged}")
       Mistake(:already(format)) => io.report(2, "mtrace: the input is already a {format} trace")
       Mistake(:same_file) => io.report(2, "mtrace: the output would replace the input")
+      Interrupted(_) => 3  // main is about to end by its signal, so this needs no message.
+      io.Error(error) if error.reason is :canceled => 3
       io.Error(error) => io.report(3, "mtrace: {error}")
     }
   }
 
   0
+}
+
+fn main() -> u8 {
+  command = cli.read<Command>("mtrace") catch e { return cli.report(e) }
+
+  // Catching these lets a save remove its unfinished file, which may have gigabytes in it.
+  (exit_code, received) = sockets.until_signal([:int, :term, :hup], 5s, () => exit_code_of(command))
+  if received is some(signal) { Signals.exit_with_signal(signal) }
+  exit_code
 }
