@@ -37,6 +37,9 @@ pub fn max_payload_size(count: Count) -> Size { checksum_size + count * record_s
 pub fn encode(edit predictor: Predictor, records: [u8], edit payload: List<u8>) {
   require records.size % record_size == 0, records.size <= max_count * record_size
 
+  // No block grows by more than its checksum.
+  claim payload.size <= records.size + 4
+
   payload.clear()
   payload.put_le32(crc.crc32c(0, records))
 
@@ -59,6 +62,9 @@ pub fn encode(edit predictor: Predictor, records: [u8], edit payload: List<u8>) 
 // Fills `records`, which has to have the block's size, from the block's payload.
 pub fn decode(edit predictor: Predictor, payload: [u8], edit records: [u8]) fails Problem {
   require records.size % record_size == 0
+
+  // Records are only returned if they match the checksum that came with them.
+  claim if succeeds { payload.le32(0) == crc.crc32c(0, records) }
 
   checksum = payload.le32(0) else fail :bad_codes
   body = payload[checksum_size..]

@@ -89,3 +89,18 @@ pub fn Chain.open(edit self, header: [u8]) -> Header fails Problem {
   if not @format.allows(count, payload_size) { fail :impossible_header }
   Header { count, payload_size, payload_checksum: header.load_le32(8) }
 }
+
+// The reader accepts a block as it was written, and refuses it if one byte of its payload changes.
+// Nothing calls this. It's here for its claim.
+pub fn notices_change(start: Chain, count: Count, payload: [u8], at: Size, byte: u8) -> Bool {
+  require at < payload.size <= u32.max_value(), start.format.allows(count, u32(payload.size))
+  claim succeeds and result == (byte != payload[at])
+
+  var writer = start, reader = start, received = copy payload
+  received[at] = byte
+  proof crc.crc32c_shows_change(0, payload, at, byte)
+
+  header = reader.open(writer.seal(count, payload))
+  header.verify(received) catch _ { return true }
+  false
+}

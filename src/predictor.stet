@@ -120,6 +120,15 @@ pub inline fn Predictor.decode(edit self, told: Surprise?) -> Access {
   access
 }
 
+// If the two sides start in the same state, then after any access the decoder has that access, and
+// they're in the same state again. Nothing calls this. It's here for its claim.
+pub fn stays_in_step(start: Predictor, access: Access) -> Bool {
+  claim result
+
+  var encoder = copy start, decoder = copy start
+  decoder.decode(encoder.encode(access)) == access and decoder == encoder
+}
+
 inline fn Predictor.expected(self) -> Access {
   context = @contexts[@context_slot()]
   Access { instruction: context.instruction, address: @guess(context.instruction, context.source) }
