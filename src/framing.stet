@@ -98,6 +98,8 @@ pub fn notices_change(start: Chain, count: Count, payload: [u8], at: Size, byte:
 
   var writer = start, reader = start, received = copy payload
   received[at] = byte
+
+  // A CRC catches every change that is confined to one byte, and not just nearly all of them.
   proof crc.crc32c_shows_change(0, payload, at, byte)
 
   header = reader.open(writer.seal(count, payload))
