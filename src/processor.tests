@@ -54,3 +54,17 @@ test "a chase visits each node once, out of order" {
   expect Set.of(visited).size == visited.size == routine.columns
   expect not visited.is_sorted()
 }
+
+test "lookups are scattered over their table" {
+  var builder = Builder { rng: random.new(1) }
+  routine = builder.lookups()
+  :lookup(base) = routine.body[1].operand else panic("the second instruction is the lookup")
+  var processor = Processor { rng: builder.rng, routines: [routine] }
+  offsets = List
+    .filled_by(200, _ => processor.next_access())
+    .filter(each => each.instruction == code_start + 4)
+    .map(each => Int(each.address) - base)
+
+  expect Set.of(offsets).size == 100
+  expect offsets.all(offset => 0 <= offset < 8 * lookup_slots and offset % 8 == 0)
+}

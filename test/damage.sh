@@ -1,0 +1,37 @@
+#!/bin/sh
+# Real files come back byte for byte. Cut short or changed, they're refused, and nothing is saved.
+set -eu
+
+expect_refused() {
+  code=0
+  "$PROGRAM" "$@" 2> message || code=$?
+  [ "$code" = 1 ] || { echo "$*: exit code $code"; exit 1; }
+  grep -q 'the input is refused' message
+  [ ! -e output ]
+}
+
+# Tries the command, and check, on damaged copies of the file.
+try_damage() {
+  command=$1 file=$2
+  size=$(wc -c < "$file")
+  for at in 0 9 $((size / 2)) $((size - 17)) $((size - 16)) $((size - 1)); do
+    head -c "$at" "$file" > short
+    byte=$(od -An -tu1 -j "$at" -N1 "$file")
+    { cat short; printf "\\$(printf %o $((byte ^ 4)))"; tail -c +$((at + 2)) "$file"; } > changed
+    for damaged in short changed; do
+      expect_refused check $damaged
+      expect_refused "$command" $damaged output
+    done
+  done
+}
+
+"$PROGRAM" generate raw -n 1000000
+"$PROGRAM" compress raw small
+"$PROGRAM" restore small back
+cmp raw back
+
+try_damage compress raw
+try_damage restore small
+
+# What reached a pipe before the damage was found doesn't pass for a whole trace.
+{ cat small; echo; } | "$PROGRAM" restore - - 2> /dev/null | expect_refused check -

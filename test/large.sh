@@ -1,0 +1,27 @@
+#!/bin/sh
+# Runs each workload through every command, in pipes. ACCESSES sets the length of the traces.
+set -eu
+
+accesses=${ACCESSES:-20000000}
+
+# Each workload is listed with the most that it may take, in bytes for a thousand accesses. Raw
+# records take 12,000.
+while read -r workload limit; do
+  generate() { "$PROGRAM" generate - -w "$workload" -n "$accesses"; }
+
+  # check fails unless the stream is whole, so these also catch a failure earlier in their pipes.
+  original=$(generate | "$PROGRAM" check -)
+  restored=$(generate | "$PROGRAM" compress - - | "$PROGRAM" restore - - | "$PROGRAM" check -)
+  size=$(generate | "$PROGRAM" compress - - | wc -c)
+  echo "$workload: $size bytes, $restored"
+
+  [ "$restored" = "$original" ]
+  [ "${restored%, checksum *}" = "raw trace, $accesses accesses" ]
+  [ $((size * 1000 / accesses)) -le "$limit" ]
+done <<END
+sweeps 2
+loops 30
+chases 30
+mixed 40
+random 12001
+END
