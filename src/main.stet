@@ -78,7 +78,7 @@ fn check(input: cli.FileOrDash) {
     checksum = crc.crc64(checksum, records)
   })
 
-  Console.print("{reader.format().name} trace, {count} accesses, checksum {checksum.hex(16)}")
+  io.write_stdout("{reader.format()} trace, {count} accesses, checksum {checksum.hex(16)}\n")
 }
 
 fn run(command: Command) {

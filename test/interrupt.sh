@@ -25,3 +25,8 @@ sleep 1 | expect_stopped restore - folder/new
 [ "$(cat folder/kept)" = old ]
 
 [ "$("$PROGRAM" generate - -n $endless | head -c 8)" = MTRACE1R ]
+
+# A result that couldn't be printed is a failure to write, like any other.
+code=0
+"$PROGRAM" generate - -n 1 | "$PROGRAM" check - > /dev/full 2> message || code=$?
+[ "$code" = 3 ]
