@@ -10,3 +10,11 @@
 4. A run that fails never leaves output that passes for a whole trace, and never harms its input.
 5. Memory doesn't grow with the trace, and tens of millions of accesses go through each second.
 6. Loops, sweeps and pointer chases shrink a lot, and no trace grows by more than a few bytes a block.
+
+## Other rules
+- `compress` refuses a trace that's already compressed, and `restore` one that's raw. Both refuse an output that names their input. These exit with 2.
+- Nothing may follow a trace's end, so two traces that are joined with `cat` are refused.
+- When the output is a pipe, the sound blocks before any damage have already been sent. The end isn't marked, so the next reader refuses the stream.
+- SIGINT, SIGTERM and SIGHUP remove the unfinished output file. SIGKILL or a power loss can leave it, under a hidden name beside the output.
+- The same workload and seed give the same trace, and a shorter trace is the start of a longer one.
+- The predictor carries on from block to block, so a compressed trace can only be read from its start.

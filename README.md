@@ -1,2 +1,46 @@
 # mtrace
-A lossless compressor for memory traces. SPEC.md describes it.
+A lossless compressor for the memory traces of an invented processor. It predicts each access's instruction from the last eight, and its address from that instruction's stride and from tables keyed by its recent addresses and strides. It writes only the accesses that surprised it, and the decoder keeps the same tables in step.
+
+Build it with `stet release -o out/mtrace`, and put out/ on your PATH.
+
+    mtrace generate trace.raw -n 10000000 --workload mixed --seed 7
+    mtrace compress trace.raw trace.mtz
+    mtrace restore trace.mtz back.raw
+    mtrace check trace.mtz
+
+`check` verifies a trace in either format, and prints how many accesses it has and their CRC-64, which is the same in both formats. A file that's named `-` is standard input or output, so a long trace never has to be stored raw:
+
+    mtrace generate - -n 1000000000 | mtrace compress - billion.mtz
+    mtrace restore billion.mtz - | mtrace check -
+
+An output file is replaced, but only once the whole run has succeeded. The exit code is 1 if the input is damaged, truncated or not a trace, 2 for a wrong command line, and 3 if reading or writing fails.
+
+## Size and speed
+These are for 100 million accesses, which take 1.2 GB raw. Each time is the best of three, on one core of a 2.7 GHz Xeon, with the input cached and the output discarded. Memory stays at about 12 MB, even for a billion.
+
+| Workload | What the processor runs | Compressed | Compress | Restore |
+|-|-|-:|-:|-:|
+| sweeps | strided passes over arrays | 0.14 MB | 0.5 s | 0.5 s |
+| loops | matrix loops, with a rare branch | 2.6 MB | 0.6 s | 0.5 s |
+| chases | walks of linked lists that slowly change | 0.65 MB | 1.0 s | 1.0 s |
+| mixed | all of those, and hash lookups | 2.2 MB | 0.7 s | 0.5 s |
+| random | random bits | 1.2 GB | 3.0 s | 2.3 s |
+
+## The formats
+Each is described at the top of its file: an access's record in src/access.stet, the blocks and checksums of both kinds of file in src/framing.stet, and the codes in src/codec.stet. src/predictor.stet says what the codes refer to.
+
+## What's proved
+- From the same state, the decoder's predictor turns what the encoder's says about any access back into that access, and the two are then in the same state again. Writing that as bytes and reading it back is only tested.
+- No block grows by more than four bytes.
+- A block's header and payload are accepted as they were written, and refused if one byte of the payload has changed.
+- No bytes can crash the code that checks a header, or that encodes or decodes a block. The code that feeds it from files is only tested.
+
+**Checked on every run:** each restored block has to match the checksum of the original accesses.
+
+## What's only tested
+- Whole traces come back byte for byte, for generated inputs and for every workload. The encoder matches a slow, plain one.
+- Files are refused if they're cut short or changed at any byte, or have blocks dropped, repeated or moved. The checksums catch accidents, and not forgery.
+- A kill, a power loss or a failing disk leaves the old output file or the whole new one.
+- How much each workload shrinks.
+
+Speed and memory were measured by hand. slow/billion.sh runs a billion accesses of each workload through every command, in about four minutes.
