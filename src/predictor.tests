@@ -51,7 +51,10 @@ test "the exit from a loop costs one surprise, which spells nothing out" {
     == [Surprise { instruction: :successor, address: :predicted(:stride) }]
 }
 
-test "both sides have the same state after each access" (steps: List<Step>) {
+// Each access here compares 9 MB of tables. The codec's tests have longer traces.
+type FewSteps = List<Step> where it.size <= 6
+
+test "both sides have the same state after each access" (steps: FewSteps) {
   var encoder = Predictor.new(), decoder = Predictor.new()
   for access in accesses_of(steps) {
     expect decoder.decode(encoder.encode(access)) == access
