@@ -19,18 +19,27 @@ const region_size = 1 << 28
 const node_size = 64
 const lookup_slots = 1 << 20
 
-type Operand =
-  | element(base: Int, row_stride: Int, column_stride: Int)
-  | node_field(offset: Int)  // a field of the list's current node
-  | lookup(base: Int)        // an unpredictable slot of a hash table
+// One time in this many, a loop nest takes its rare branch.
+const branch_odds = 100
 
-type Timing = always | at_row_end | one_time_in(Odds)
-type Odds = Int where it >= 1
+// The most accesses that one pass through a routine's body makes.
+const longest_pass = 5
 
-data Instruction { operand: Operand, is_store: Bool = false, timing: Timing = :always }
+data Array { base: Int, stride: Int }
 
-// `nodes` has the addresses of a linked list's nodes, one for each column, in the list's order.
-data Routine { body: List<Instruction>, rows: Int = 1, columns: Int, nodes: List<Int> = [] }
+// The addresses of the matrices and vectors, and of the running sum.
+data LoopNest { left: Int, right: Int, vector: Int, sum: Int, totals: Int }
+
+// `nodes` has each node's place in the pool, in the list's order.
+data LinkedList { pool: Int, nodes: List<u16>, fields: Size }
+
+type Body =
+  | sweep(List<Array>)
+  | loop_nest(LoopNest)
+  | chase(LinkedList)
+  | lookups(keys: Int, table: Int)
+
+data Routine { body: Body, rows: Int = 1, columns: Int }
 
 // Makes up routines, and gives their data its place in the heap.
 type Builder { rng: random.Rng, regions: Int = 0 }
@@ -44,13 +53,12 @@ fn Builder.allocate(edit self) -> Int {
 fn Builder.sweep(edit self) -> Routine {
   strides = [4, 8, 8, 16, 64, -8]
   loads = @rng.between(1, 3)
-  var body = List<Instruction>()
-  for index in 0..=loads {
-    operand = Operand.element(@allocate(), 0, strides[@rng.below(strides.size)])
-    body.push(Instruction { operand, is_store: index == loads })
-  }
+  arrays = List.filled_by(loads + 1, _ => Array {
+    base: @allocate(),
+    stride: strides[@rng.below(strides.size)],
+  })
 
-  Routine { body, columns: @rng.between(1000, 30_000) }
+  Routine { body: :sweep(arrays), columns: @rng.between(1000, 30_000) }
 }
 
 // Multiplies matrices, along the rows of one and down the columns of another. It keeps a sum on
@@ -58,43 +66,30 @@ fn Builder.sweep(edit self) -> Routine {
 fn Builder.loop_nest(edit self) -> Routine {
   rows = @rng.between(50, 400)
   columns = 4 << @rng.below(6)
-  sum = Operand.element(stack_start - 8 * @rng.below(512), 0, 0)
-  Routine {
-    rows,
-    columns,
-    body: [
-      Instruction { operand: :element(@allocate(), 8 * (columns + 1), 8) },
-      Instruction { operand: :element(@allocate(), 8, 8 * rows) },
-      Instruction { operand: :element(@allocate(), 0, 8), timing: :one_time_in(100) },
-      Instruction { operand: sum, is_store: true },
-      Instruction { operand: :element(@allocate(), 8, 0), is_store: true, timing: :at_row_end },
-    ],
+  nest = LoopNest {
+    sum: stack_start - 8 * @rng.below(512),
+    left: @allocate(),
+    right: @allocate(),
+    vector: @allocate(),
+    totals: @allocate(),
   }
+
+  Routine { body: :loop_nest(nest), rows, columns }
 }
 
 // Walks a linked list whose nodes are scattered, and reads or updates each one.
 fn Builder.chase(edit self) -> Routine {
   pool = @allocate()
-  var nodes = List.filled_by(@rng.between(500, 20_000), index => pool + index * node_size)
+  columns = @rng.between(500, 20_000)
+  var nodes = List.filled_by(columns, index => u16(index))
   @rng.shuffle(edit nodes)
-
-  var body: List<Instruction> = [Instruction { operand: :node_field(0) }]
-  for field in 1..@rng.between(1, 3) {
-    body.push(Instruction { operand: :node_field(8 * field), is_store: field == 2 })
-  }
-
-  Routine { body, columns: nodes.size, nodes }
+  Routine { body: :chase(LinkedList { pool, nodes, fields: @rng.between(1, 3) }), columns }
 }
 
 // Reads an array of keys, and looks each one up in a hash table.
 fn Builder.lookups(edit self) -> Routine {
-  Routine {
-    columns: @rng.between(500, 3000),
-    body: [
-      Instruction { operand: :element(@allocate(), 0, 8) },
-      Instruction { operand: :lookup(@allocate()) },
-    ],
-  }
+  columns = @rng.between(500, 3000)
+  Routine { body: :lookups(@allocate(), @allocate()), columns }
 }
 
 fn Builder.program(edit self, workload: Workload) -> List<Routine> {
@@ -112,15 +107,15 @@ fn Builder.program(edit self, workload: Workload) -> List<Routine> {
   }
 }
 
-// `step` is the next instruction in the body of the routine that's running. With no routines, the
-// processor makes random accesses.
+// With no routines, the processor makes random accesses. It only stops between passes, so `unsent`
+// has the records of the last one that there was no room for.
 pub type Processor {
   rng: random.Rng,
   routines: List<Routine>,
   running: Size = 0,
   row: Int = 0,
   column: Int = 0,
-  step: Size = 0,
+  unsent: List<u8> = [],
 }
 
 pub fn Processor.new(workload: Workload, seed: u64) -> Processor {
@@ -131,49 +126,64 @@ pub fn Processor.new(workload: Workload, seed: u64) -> Processor {
 
 // Runs on until it has filled the records.
 pub fn Processor.fill(edit self, edit records: [u8]) {
+  require records.size % record_size == 0
+
+  if @routines.is_empty() { return fill_at_random(edit @rng, edit records) }
+
+  var at = 0
+  while at < records.size {
+    if not @unsent.is_empty() {
+      size = min(@unsent.size, records.size - at)
+      records[at..at + size].copy_from(@unsent[..size])
+      @unsent.remove_range(0, size)
+      at += size
+    } else if records.size - at >= longest_pass * record_size {
+      at += @run_passes(edit records[at..]) * record_size
+    } else {
+      var pass = [u8(0); longest_pass * record_size]
+      count = @run_passes(edit pass)
+      @unsent.extend(pass[..count * record_size])
+    }
+  }
+}
+
+fn fill_at_random(edit rng: random.Rng, edit records: [u8]) {
+  var draws = rng  // A local one stays in registers.
   for index in 0..records.size / record_size {
-    next = if @routines.is_empty() { @random_access() } else { @next_access() }
-    next.store(edit records, index)
+    Access { instruction: u32.wrap(draws.next()), address: draws.next() }.store(edit records, index)
   }
+
+  rng = draws
 }
 
-inline fn Processor.random_access(edit self) -> Access {
-  Access { instruction: u32.wrap(@rng.next()), address: @rng.next() }
-}
-
-inline fn Processor.next_access(edit self) -> Access {
-  loop {
-    if @step == @routines[@running].body.size { @end_iteration() }
-    step = @step
-    @step += 1
-
-    routine = @routines[@running]
-    instruction = routine.body[step]
-    is_taken = match instruction.timing {
-      :always => true
-      :at_row_end => @column == routine.columns - 1
-      :one_time_in(odds) => @rng.below(odds) == 0
-    }
-
-    if not is_taken { continue }
-
-    address = match instruction.operand {
-      :element(base, row_stride, column_stride) =>
-        base + @row * row_stride + @column * column_stride
-      :node_field(offset) => routine.nodes[@column] + offset
-      :lookup(base) => base + 8 * @rng.below(lookup_slots)
-    }
-
-    word = code_start + @running * routine_size + 4 * step + Int(instruction.is_store)
-    return Access { instruction: u32(word), address: u64(address) }
+// Runs the passes of the current row that are sure to fit, and returns how many accesses they made.
+fn Processor.run_passes(edit self, edit records: [u8]) -> Size {
+  routine = @routines[@running]
+  passes = Passes {
+    code: u32(code_start + @running * routine_size),
+    row: @row,
+    first: @column,
+    end: min(@column + records.size / (longest_pass * record_size), routine.columns),
   }
+
+  count = match routine.body {
+    :sweep(arrays) => match arrays.size {
+      2 => passes.sweep<2>(arrays, edit records)
+      3 => passes.sweep<3>(arrays, edit records)
+      else => passes.sweep<4>(arrays, edit records)
+    }
+    :loop_nest(nest) =>
+      passes.loop_nest(nest, routine.rows, routine.columns, edit @rng, edit records)
+    :chase(list) => passes.chase(list, edit records)
+    :lookups(keys, table) => passes.lookups(keys, table, edit @rng, edit records)
+  }
+
+  @column = passes.end
+  if @column == routine.columns { @end_row() }
+  count
 }
 
-inline fn Processor.end_iteration(edit self) {
-  @step = 0
-  @column += 1
-  if @column < @routines[@running].columns { return }
-
+fn Processor.end_row(edit self) {
   @column = 0
   @row += 1
   if @row == @routines[@running].rows { @call_next_routine() }
@@ -183,6 +193,101 @@ inline fn Processor.end_iteration(edit self) {
 fn Processor.call_next_routine(edit self) {
   @row = 0
   @running = @rng.below(@routines.size)
-  edit nodes = @routines[@running].nodes
-  if not nodes.is_empty() { nodes.swap(@rng.below(nodes.size), @rng.below(nodes.size)) }
+  if edit @routines[@running].body is :chase(list) {
+    list.nodes.swap(@rng.below(list.nodes.size), @rng.below(list.nodes.size))
+  }
+}
+
+// Some passes through the body that begins at `code`: one for each column from `first` up to `end`.
+// Each method below runs them for one kind of body, and returns how many accesses they made.
+data Passes { code: u32, row: Int, first: Int, end: Int }
+
+// The access of the body's instruction that has this number.
+inline fn Passes.access(self, step: Int, address: Int, is_store: Bool = false) -> Access {
+  Access { instruction: @code + u32(4 * step + Int(is_store)), address: u64(address) }
+}
+
+fn Passes.sweep<n>(self, arrays: [Array], edit records: [u8]) -> Size {
+  require arrays.size == n
+
+  var addresses = [0; n], strides = [0; n], count: Size = 0
+  for step in 0..n {
+    addresses[step] = arrays[step].base + @first * arrays[step].stride
+    strides[step] = arrays[step].stride
+  }
+
+  for _ in @first..@end {
+    edit pass = records[count * record_size..][..n * record_size]
+    for step in 0..n {
+      @access(step, addresses[step], step == n - 1).store(edit pass, step)
+      addresses[step] += strides[step]
+    }
+
+    count += n
+  }
+
+  count
+}
+
+fn Passes.loop_nest(
+  self,
+  nest: LoopNest,
+  rows: Int,
+  columns: Int,
+  edit rng: random.Rng,
+  edit records: [u8],
+) -> Size {
+  var draws = rng, count: Size = 0
+  var left = nest.left + 8 * (@row * (columns + 1) + @first)
+  var right = nest.right + 8 * (@row + @first * rows)
+  sum = @access(3, nest.sum, is_store: true)
+  for column in @first..@end {
+    edit pass = records[count * record_size..][..4 * record_size]
+    @access(0, left).store(edit pass, 0)
+    @access(1, right).store(edit pass, 1)
+    if draws.below(branch_odds) == 0 {
+      @access(2, nest.vector + 8 * column).store(edit pass, 2)
+      sum.store(edit pass, 3)
+      count += 4
+    } else {
+      sum.store(edit pass, 2)
+      count += 3
+    }
+
+    left += 8
+    right += 8 * rows
+  }
+
+  rng = draws
+  if @end < columns { return count }
+
+  @access(4, nest.totals + 8 * @row, is_store: true).store(edit records, count)
+  count + 1
+}
+
+fn Passes.chase(self, list: LinkedList, edit records: [u8]) -> Size {
+  var count: Size = 0
+  for node in list.nodes[@first..@end] {
+    // There's room for all three fields, and the next pass overwrites any that weren't wanted.
+    edit pass = records[count * record_size..][..3 * record_size]
+    for field in 0..3 {
+      @access(field, list.pool + Int(node) * node_size + 8 * field, field == 2)
+        .store(edit pass, field)
+    }
+
+    count += list.fields
+  }
+
+  count
+}
+
+fn Passes.lookups(self, keys: Int, table: Int, edit rng: random.Rng, edit records: [u8]) -> Size {
+  var count: Size = 0
+  for column in @first..@end {
+    @access(0, keys + 8 * column).store(edit records, count)
+    @access(1, table + 8 * rng.below(lookup_slots)).store(edit records, count + 1)
+    count += 2
+  }
+
+  count
 }
