@@ -24,7 +24,7 @@ import leb128
 import ./access { record_size }
 import ./damage { Problem }
 import ./framing { Count, max_count }
-import ./predictor { AddressClue, InstructionClue, Predictor, Source, Surprise }
+import ./predictor { AddressClue, InstructionClue, Predictor, Scratch, Source, Surprise }
 
 const checksum_size = 4
 const long_run = 3
@@ -43,14 +43,18 @@ pub fn encode(edit predictor: Predictor, records: [u8], edit payload: List<u8>) 
   payload.clear()
   payload.put_le32(crc.crc32c(0, records))
 
-  var hits: Size = 0
-  for index in 0..records.size / record_size {
-    if predictor.encode(access.load(records, index)) is some(surprise) {
-      put_surprise(edit payload, hits, surprise)
-      hits = 0
-    } else {
-      hits += 1
-    }
+  count = records.size / record_size
+  var done: Size = 0, scratch = Scratch.new()
+  loop {
+    end = predictor.run_hits(
+      edit scratch,
+      done,
+      count,
+      (index, hit) => access.load(records, index) == hit,
+    )
+    if end >= count { break }
+    put_surprise(edit payload, end - done, predictor.encode_surprise(access.load(records, end)))
+    done = end + 1
   }
 
   if payload.size - checksum_size >= records.size {
@@ -81,21 +85,30 @@ pub fn decode(edit predictor: Predictor, payload: [u8], edit records: [u8]) fail
 
 fn decode_codes(edit predictor: Predictor, codes: [u8], edit records: [u8]) fails Problem {
   count = records.size / record_size
-  var at: Size = 0, done = 0
+  var at: Size = 0, done = 0, scratch = Scratch.new()
   while at < codes.size {
     (hits, surprise) = read_surprise(codes, edit at) else fail :bad_codes
     if hits >= count - done { fail :bad_codes }
 
-    decode_hits(edit predictor, edit records, done, done + hits)
+    decode_hits(edit predictor, edit scratch, edit records, done, done + hits)
     predictor.decode(surprise).store(edit records, done + hits)
     done += hits + 1
   }
 
-  decode_hits(edit predictor, edit records, done, count)
+  decode_hits(edit predictor, edit scratch, edit records, done, count)
 }
 
-inline fn decode_hits(edit predictor: Predictor, edit records: [u8], first: Size, end: Size) {
-  for index in first..end { predictor.decode(none).store(edit records, index) }
+inline fn decode_hits(
+  edit predictor: Predictor,
+  edit scratch: Scratch,
+  edit records: [u8],
+  first: Size,
+  end: Size,
+) {
+  _ = predictor.run_hits(edit scratch, first, end, (index, hit) => {
+    hit.store(edit records, index)
+    true
+  })
 }
 
 inline fn put_surprise(edit codes: List<u8>, hits: Size, surprise: Surprise) {

@@ -1,7 +1,7 @@
 import ./access { Access }
 import ./plain_encoder { PlainEncoder }
 import ./processor { Workload }
-import ./samples { Step, accesses_of, generated, records_of }
+import ./samples { Loop, Move, Operation, Step, accesses_in, accesses_of, generated, records_of }
 
 fn codes_of(hits: Size, surprise: Surprise) -> List<u8> {
   var codes = List<u8>()
@@ -16,10 +16,11 @@ fn decoded(payload: [u8], count: Count) -> List<u8> {
 }
 
 // Passes the blocks through one encoder and one decoder, and returns the sizes of their payloads.
-// The plain encoder has to agree on every byte.
+// The plain encoder has to agree on every byte, and both sides have to be left in the state of a
+// predictor that took one access at a time.
 fn round_trip(blocks: [[u8]]) -> List<Int> {
   var encoder = Predictor.new(), decoder = Predictor.new(), payload = List<u8>()
-  var plain = PlainEncoder.new()
+  var plain = PlainEncoder.new(), stepped = Predictor.new()
   blocks.map(records => {
     encode(edit encoder, records, edit payload)
     expect payload == plain.payload(records)
@@ -27,7 +28,8 @@ fn round_trip(blocks: [[u8]]) -> List<Int> {
     var restored = List.filled(records.size, u8(0xaa))
     decode(edit decoder, payload, edit restored)
     expect restored == records
-    expect decoder == encoder
+    for index in 0..records.size / record_size { _ = stepped.encode(access.load(records, index)) }
+    expect decoder == encoder and encoder == stepped
     expect payload.size <= checksum_size + records.size
     payload.size
   })
@@ -66,6 +68,43 @@ test "a distance reads back at the edge of every size" {
 test "any blocks come back, with the predictors in step" (first: List<Step>, second: List<Step>) {
   records = records_of(accesses_of(first))
   _ = round_trip([records, records_of(accesses_of(second)), records])
+}
+
+test "any loops come back, wherever a block ends in them" (loops: List<Loop>, cut: u16) {
+  records = records_of(accesses_in(loops).first_items(2000))
+  first = records.first_items(Int(cut % 2000) * record_size)
+  _ = round_trip([first, records[first.size..], records])
+}
+
+// Each loop trains the contexts on one source, and the next then keeps to a stride, or doesn't.
+test "a loop comes back after each other kind of loop" {
+  moves: List<Move> = [:stride(0), :stride(1), :field(1), :pattern(1), :node(0), :node(2)]
+  var loops = List<Loop>()
+  size = each(1, 2, 3, 4, 5)
+  for earlier in moves {
+    for later in moves {
+      for (move, laps) in [(earlier, u8(40)), (later, u8(25))] {
+        body = List.filled_by(size, number => Operation {
+          number,
+          move: if number == 0 { later } else { move },
+        })
+
+        loops.push(Loop { body, laps })
+      }
+    }
+  }
+
+  _ = round_trip([records_of(accesses_in(loops))])
+}
+
+test "a loop comes back if its lap is as long as can be repeated, or longer" {
+  size = each(31, 32, 33)
+  _ = round_trip([
+    records_of(List.filled_by(10 * size, index => Access {
+      instruction: u32(4 * (index % size)),
+      address: u64(8 * index),
+    })),
+  ])
 }
 
 test "each workload comes back" {

@@ -14,11 +14,16 @@
 must not panic
 
 import ./access { Access }
+import ./framing { Count }
+
+part laps
 
 const context_bits = 14
 const site_bits = 12
 const pattern_bits = 14
 const follower_bits = 20
+
+type SiteSlot = Int where 0 <= it < 1 << site_bits
 
 // The ways to predict an instruction's address.
 pub type Source =
@@ -86,6 +91,11 @@ pub inline fn Predictor.encode(edit self, access: Access) -> Surprise? {
     return none
   }
 
+  @encode_surprise(access)
+}
+
+// Like `encode`, for an access that's known not to be a hit.
+pub inline fn Predictor.encode_surprise(edit self, access: Access) -> Surprise {
   surprise = Surprise {
     instruction: @instruction_clue(access.instruction),
     address: @address_clue(access),
@@ -135,10 +145,19 @@ inline fn Predictor.expected(self) -> Access {
 }
 
 inline fn Predictor.guess(self, instruction: u32, source: Source) -> u64 {
-  site = @sites[site_slot(instruction)]
+  @guess_from(instruction, source, @sites[site_slot(instruction)], @previous.address)
+}
+
+inline fn Predictor.guess_from(
+  self,
+  instruction: u32,
+  source: Source,
+  site: Site,
+  previous: u64,
+) -> u64 {
   match source {
     :stride => site.address +% site.stride
-    :offset => @previous.address +% site.offset
+    :offset => previous +% site.offset
     :pattern => site.address +% @patterns[pattern_slot(instruction, site)].newer
     :older_pattern => site.address +% @patterns[pattern_slot(instruction, site)].older
     :follower => @followers[follower_slot(instruction, site)]
@@ -196,14 +215,19 @@ inline fn Predictor.note_surprise(edit self, access: Access, clue: AddressClue) 
 }
 
 inline fn Predictor.advance(edit self, access: Access) {
-  edit site = @sites[site_slot(access.instruction)]
-  site.stride = access.address -% site.address
-  site.recent_strides = (site.recent_strides <<% 16) ^ site.stride
-  site.offset = access.address -% @previous.address
-  site.address = access.address
-
+  @sites[site_slot(access.instruction)].move_to(access.address, @previous.address)
   @recent_instructions = (@recent_instructions <<% 8) ^ u64(access.instruction)
   @previous = access
+}
+
+inline fn Site.move_to(edit self, address: u64, previous: u64) {
+  stride = address -% @address
+  self = Site {
+    address,
+    stride,
+    offset: address -% previous,
+    recent_strides: (@recent_strides <<% 16) ^ stride,
+  }
 }
 
 // Fibonacci hashing, whose high bits depend on all of the key.
@@ -213,7 +237,7 @@ inline fn Predictor.context_slot(self) -> Int {
   Int(scramble(@recent_instructions) >> (64 - context_bits))
 }
 
-inline fn site_slot(instruction: u32) -> Int { Int(scramble(instruction) >> (64 - site_bits)) }
+inline fn site_slot(instruction: u32) -> SiteSlot { Int(scramble(instruction) >> (64 - site_bits)) }
 
 inline fn pattern_slot(instruction: u32, site: Site) -> Int {
   Int(scramble(site.recent_strides ^ scramble(instruction)) >> (64 - pattern_bits))

@@ -41,3 +41,39 @@ pub fn accesses_of(steps: [Step]) -> List<Access> {
 
   accesses
 }
+
+// How an instruction in a loop gets from one address to the next.
+pub type Move =
+  | stride(Small)
+  | field(Small)    // a little past the access before it
+  | pattern(Small)  // a few short strides, and then a long one
+  | node(Small)     // around a short list, which may span several of the followers' regions
+
+// Two instructions with the same number share a site.
+pub data Operation { number: Int where 0 <= it < 8, move: Move }
+pub type LoopBody = List<Operation> where it.size <= 6
+pub data Loop { body: LoopBody, laps: u8 }
+
+// The accesses of one loop after another. An instruction carries on from where it last was.
+pub fn accesses_in(loops: [Loop]) -> List<Access> {
+  var accesses = List<Access>(), last = [0; 8], previous = 0
+  for each_loop in loops {
+    for lap in 0..Int(each_loop.laps) {
+      for operation in each_loop.body {
+        edit address = last[operation.number]
+        address = match operation.move {
+          :stride(size) => address + 8 * size
+          :field(offset) => previous + 8 * offset
+          :pattern(length) => address + if lap % (length + 2) == 0 { 4096 } else { 8 }
+          :node(size) => ((1 + lap % (1 + 6 * size)).pow(3) % 23) << (6 + 6 * size)
+        }
+
+        previous = address
+        instruction = u32(0x40_0000 + 4 * operation.number)
+        accesses.push(Access { instruction, address: u64(address) })
+      }
+    }
+  }
+
+  accesses
+}
