@@ -33,8 +33,13 @@ const first_spelled_address = 8
 
 pub fn max_payload_size(count: Count) -> Size { checksum_size + count * record_size }
 
+// What either side keeps from one block to the next.
+pub type Coder { predictor: Predictor, scratch: Scratch }
+
+pub fn Coder.new() -> Coder { Coder { predictor: Predictor.new(), scratch: Scratch.new() } }
+
 // Replaces `payload` with that of a block that has these records.
-pub fn encode(edit predictor: Predictor, records: [u8], edit payload: List<u8>) {
+pub fn Coder.encode(edit self, records: [u8], edit payload: List<u8>) {
   require records.size % record_size == 0, records.size <= max_count * record_size
 
   // No block grows by more than its checksum.
@@ -44,16 +49,16 @@ pub fn encode(edit predictor: Predictor, records: [u8], edit payload: List<u8>) 
   payload.put_le32(crc.crc32c(0, records))
 
   count = records.size / record_size
-  var done: Size = 0, scratch = Scratch.new()
+  var done: Size = 0
   loop {
-    end = predictor.run_hits(
-      edit scratch,
+    end = @predictor.run_hits(
+      edit @scratch,
       done,
       count,
       (index, hit) => access.load(records, index) == hit,
     )
     if end >= count { break }
-    put_surprise(edit payload, end - done, predictor.encode_surprise(access.load(records, end)))
+    put_surprise(edit payload, end - done, @predictor.encode_surprise(access.load(records, end)))
     done = end + 1
   }
 
@@ -64,7 +69,7 @@ pub fn encode(edit predictor: Predictor, records: [u8], edit payload: List<u8>) 
 }
 
 // Fills `records`, which has to have the block's size, from the block's payload.
-pub fn decode(edit predictor: Predictor, payload: [u8], edit records: [u8]) fails Problem {
+pub fn Coder.decode(edit self, payload: [u8], edit records: [u8]) fails Problem {
   require records.size % record_size == 0
 
   // Records are only returned if they match the checksum that came with them.
@@ -74,38 +79,32 @@ pub fn decode(edit predictor: Predictor, payload: [u8], edit records: [u8]) fail
   body = payload[checksum_size..]
   if body.size == records.size {
     records.copy_from(body)
-    for index in 0..records.size / record_size { _ = predictor.encode(access.load(body, index)) }
+    for index in 0..records.size / record_size { _ = @predictor.encode(access.load(body, index)) }
   } else {
-    decode_codes(edit predictor, body, edit records)
+    @decode_codes(body, edit records)
   }
 
   // The payload's own checksum can't tell whether this side's predictor is in step.
   if crc.crc32c(0, records) != checksum { fail :records_checksum }
 }
 
-fn decode_codes(edit predictor: Predictor, codes: [u8], edit records: [u8]) fails Problem {
+fn Coder.decode_codes(edit self, codes: [u8], edit records: [u8]) fails Problem {
   count = records.size / record_size
-  var at: Size = 0, done = 0, scratch = Scratch.new()
+  var at: Size = 0, done = 0
   while at < codes.size {
     (hits, surprise) = read_surprise(codes, edit at) else fail :bad_codes
     if hits >= count - done { fail :bad_codes }
 
-    decode_hits(edit predictor, edit scratch, edit records, done, done + hits)
-    predictor.decode(surprise).store(edit records, done + hits)
+    @decode_hits(edit records, done, done + hits)
+    @predictor.decode(surprise).store(edit records, done + hits)
     done += hits + 1
   }
 
-  decode_hits(edit predictor, edit scratch, edit records, done, count)
+  @decode_hits(edit records, done, count)
 }
 
-inline fn decode_hits(
-  edit predictor: Predictor,
-  edit scratch: Scratch,
-  edit records: [u8],
-  first: Size,
-  end: Size,
-) {
-  _ = predictor.run_hits(edit scratch, first, end, (index, hit) => {
+inline fn Coder.decode_hits(edit self, edit records: [u8], first: Size, end: Size) {
+  _ = @predictor.run_hits(edit @scratch, first, end, (index, hit) => {
     hit.store(edit records, index)
     true
   })

@@ -10,8 +10,8 @@ fn codes_of(hits: Size, surprise: Surprise) -> List<u8> {
 }
 
 fn decoded(payload: [u8], count: Count) -> List<u8> {
-  var decoder = Predictor.new(), records = List.filled(count * record_size, u8(0))
-  decode(edit decoder, payload, edit records)
+  var decoder = Coder.new(), records = List.filled(count * record_size, u8(0))
+  decoder.decode(payload, edit records)
   records
 }
 
@@ -19,17 +19,17 @@ fn decoded(payload: [u8], count: Count) -> List<u8> {
 // The plain encoder has to agree on every byte, and both sides have to be left in the state of a
 // predictor that took one access at a time.
 fn round_trip(blocks: [[u8]]) -> List<Int> {
-  var encoder = Predictor.new(), decoder = Predictor.new(), payload = List<u8>()
+  var encoder = Coder.new(), decoder = Coder.new(), payload = List<u8>()
   var plain = PlainEncoder.new(), stepped = Predictor.new()
   blocks.map(records => {
-    encode(edit encoder, records, edit payload)
+    encoder.encode(records, edit payload)
     expect payload == plain.payload(records)
 
     var restored = List.filled(records.size, u8(0xaa))
-    decode(edit decoder, payload, edit restored)
+    decoder.decode(payload, edit restored)
     expect restored == records
     for index in 0..records.size / record_size { _ = stepped.encode(access.load(records, index)) }
-    expect decoder == encoder and encoder == stepped
+    expect encoder.predictor == stepped and decoder.predictor == stepped
     expect payload.size <= checksum_size + records.size
     payload.size
   })
@@ -97,6 +97,17 @@ test "a loop comes back after each other kind of loop" {
   _ = round_trip([records_of(accesses_in(loops))])
 }
 
+test "a chase comes back, whichever step a run of hits begins and ends at" {
+  (fields, list) = (each(0, 1, 2, 3, 4), each(1, 3))
+  body = List.filled_by(1 + fields, number => Operation {
+    number,
+    move: if number == 0 { :node(list) } else { :field(number % 4) },
+  })
+
+  records = records_of(accesses_in([Loop { body, laps: 250 }]))
+  _ = round_trip(records.chunks(each(31, 61) * record_size).list())
+}
+
 test "a loop comes back if its lap is as long as can be repeated, or longer" {
   size = each(31, 32, 33)
   _ = round_trip([
@@ -149,15 +160,15 @@ test "codes that make no sense are refused" {
 
 test "a decoder that has missed a block is caught by the checksum" {
   records = generated(:sweeps, 1, 200)
-  var encoder = Predictor.new(), payload = List<u8>()
-  for block in records.chunks(100 * record_size) { encode(edit encoder, block, edit payload) }
+  var encoder = Coder.new(), payload = List<u8>()
+  for block in records.chunks(100 * record_size) { encoder.encode(block, edit payload) }
   expect decoded(payload, 100) fails :records_checksum
 }
 
 test "a changed payload is refused, or means the same" (steps: List<Step>, at: u16, byte: u8) {
   records = records_of(accesses_of(steps))
-  var encoder = Predictor.new(), payload = List<u8>()
-  encode(edit encoder, records, edit payload)
+  var encoder = Coder.new(), payload = List<u8>()
+  encoder.encode(records, edit payload)
   payload[Int(at) % payload.size] = byte
   restored = decoded(payload, records.size / record_size) catch _ { return }
   expect restored == records

@@ -21,9 +21,11 @@ data Step {
 }
 
 // Working space for `run_hits`. What's in it makes no difference to any answer.
-pub type Scratch { steps: [Step; longest_lap] }
+pub type Scratch { steps: [Step; longest_lap], trail: Trail }
 
-pub fn Scratch.new() -> Scratch { Scratch { steps: [Step {}; longest_lap] } }
+pub fn Scratch.new() -> Scratch {
+  Scratch { steps: [Step {}; longest_lap], trail: Trail.new() }
+}
 
 // Takes in hits from `first` up to `end`, for as long as `accept` says that the expected access is
 // the one at that index. Returns the index at which it stopped. It may ask about an index twice.
@@ -57,16 +59,39 @@ pub inline fn Predictor.run_hits(
     }
   }
 
-  lap = scratch.steps[..size]
-  index = match size {
-    1 => @run_strided<1>(lap, index, end, accept)
-    2 => @run_strided<2>(lap, index, end, accept)
-    3 => @run_strided<3>(lap, index, end, accept)
-    4 => @run_strided<4>(lap, index, end, accept)
-    else => index
+  edit lap = scratch.steps[..size]
+  if chase_start(lap) is some(follower) {
+    // A chase's lap has to begin with its node.
+    node_index = index + follower
+    index = @run_steps(lap, index, min(node_index, end), accept)
+    if index < node_index { return index }
+
+    lap.rotate_left(follower)
+    index = match size {
+      1 => @run_chase<1>(lap, edit scratch.trail, index, end, accept)
+      2 => @run_chase<2>(lap, edit scratch.trail, index, end, accept)
+      3 => @run_chase<3>(lap, edit scratch.trail, index, end, accept)
+      4 => @run_chase<4>(lap, edit scratch.trail, index, end, accept)
+      else => index
+    }
+  } else {
+    index = match size {
+      1 => @run_strided<1>(lap, index, end, accept)
+      2 => @run_strided<2>(lap, index, end, accept)
+      3 => @run_strided<3>(lap, index, end, accept)
+      4 => @run_strided<4>(lap, index, end, accept)
+      else => index
+    }
   }
 
   @run_steps(lap, index, end, accept)
+}
+
+// In a chase, one step follows a list, and the others are at offsets from its node. Returns that
+// step.
+inline fn chase_start(lap: [Step]) -> Int? {
+  follower = try lap.find_where(step => step.source is :follower)
+  if lap.count(step => step.source is :offset) == lap.size - 1 { follower } else { none }
 }
 
 // Repeats the steps of any lap.
@@ -165,6 +190,61 @@ inline fn Predictor.run_strided<n>(
   }
 
   @previous.address = previous
+  index
+}
+
+// Runs whole laps of a chase that has n steps, and has just run a lap.
+inline fn Predictor.run_chase<n>(
+  edit self,
+  lap: [Step],
+  edit trail: Trail,
+  first: Count,
+  end: Count,
+  accept: fn(Count, Access) -> Bool,
+) -> Count {
+  if not has_own_sites<n>(lap) { return first }
+
+  // All of the steps move by the same strides, so one site can stand for them.
+  var node = Site { address: @sites[lap[0].site].address }
+  var instructions = [u32(0); n], fields = [u64(0); n]
+  for step in 0..n {
+    instructions[step] = lap[step].instruction
+    fields[step] = @sites[lap[step].site].address -% node.address
+  }
+
+  var index: Count = first, cursor = trail.cursor
+  var start = region_start(instructions[0], node.address)
+  while index <= end - n {
+    slot = slot_from(start, node.address)
+    next = @followers[slot]
+    var addresses = [next; n]
+    for step in 1..n { addresses[step] = next +% fields[step] }
+    if not accepts_lap<n>(index, instructions, addresses, accept) { break }
+
+    @followers.prefetch(trail.pass(edit cursor, u32(slot)))
+    if region_of(next ^ node.address) != 0 {
+      // As a branch, this keeps the hash out of the wait from one node to the next.
+      hint.cold_path()
+      start = region_start(instructions[0], next)
+    }
+
+    node.move_to(next, node.address +% fields[n - 1])
+    index += n
+  }
+
+  trail.cursor = cursor
+  if index == first { return first }
+
+  for step in 0..n {
+    edit site = @sites[lap[step].site]
+    site.address = node.address +% fields[step]
+    site.stride = node.stride
+    site.recent_strides =
+      after_laps(site.recent_strides, (index - first) / n, 0) ^ node.recent_strides
+  }
+
+  @sites[lap[0].site].offset = node.stride -% fields[n - 1]
+  @previous.address = node.address +% fields[n - 1]
   index
 }
 

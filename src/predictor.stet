@@ -13,8 +13,10 @@
 
 must not panic
 
+import hint
 import ./access { Access }
 import ./framing { Count }
+import ./trail { Trail }
 
 part laps
 
@@ -248,7 +250,15 @@ inline fn pattern_slot(instruction: u32, site: Site) -> Int {
 // It uses the site's slot and not the instruction, so that a prefetch suits all that share the
 // site.
 inline fn follower_slot(instruction: u32, site: Site) -> Int {
-  rest = site.address & ~u64(((1 << follower_bits) - 1) << 4)
-  start = scramble(rest ^ scramble(u64(site_slot(instruction)))) >> (64 - follower_bits)
-  Int((start +% (site.address >> 4)) % (1 << follower_bits))
+  slot_from(region_start(instruction, site.address), site.address)
+}
+
+inline fn region_of(address: u64) -> u64 { address & ~u64(((1 << follower_bits) - 1) << 4) }
+
+inline fn region_start(instruction: u32, address: u64) -> u64 {
+  scramble(region_of(address) ^ scramble(u64(site_slot(instruction)))) >> (64 - follower_bits)
+}
+
+inline fn slot_from(start: u64, address: u64) -> Int {
+  Int((start +% (address >> 4)) % (1 << follower_bits))
 }

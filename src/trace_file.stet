@@ -5,16 +5,15 @@ import ./access { record_size }
 import ./codec
 import ./damage { Damaged, Problem }
 import ./framing { Chain, Count, Format, header_size, max_count, signature_size }
-import ./predictor { Predictor }
 
 // What a compressed trace needs on either side: the predictor, and room for a block.
-type Coder { predictor: Predictor, buffer: List<u8> }
+type Coder { codec: codec.Coder, buffer: List<u8> }
 
 fn coder_for(format: Format) -> Coder? {
   match format {
     :raw => none
     :compressed => Coder {
-      predictor: Predictor.new(),
+      codec: codec.Coder.new(),
       buffer: List.filled(max_count * record_size, u8(0)),
     }
   }
@@ -60,7 +59,7 @@ fn Reader.read_block<E>(edit self, visit: fn([u8]) fails E) -> Bool {
   if not header.is_end() {
     if edit @decoder is some(decoder) {
       edit records = decoder.buffer[..header.count * record_size]
-      codec.decode(edit decoder.predictor, payload, edit records)
+      decoder.codec.decode(payload, edit records)
       visit(records)
     } else {
       visit(payload)
@@ -82,7 +81,7 @@ pub fn write<E>(
   add(format.signature)
   fill(records => {
     payload = if edit encoder is some(coder) {
-      codec.encode(edit coder.predictor, records, edit coder.buffer)
+      coder.codec.encode(records, edit coder.buffer)
       coder.buffer[..]
     } else {
       records
