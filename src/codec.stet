@@ -20,6 +20,7 @@
 must not panic
 
 import crc
+import hint
 import leb128
 import ./access { record_size }
 import ./damage { Problem }
@@ -30,6 +31,9 @@ const checksum_size = 4
 const long_run = 3
 const spelled_instruction = 3
 const first_spelled_address = 8
+
+// After this many misses in a row, the encoder expects a long run of them.
+const misses_before_run = 16
 
 pub fn max_payload_size(count: Count) -> Size { checksum_size + count * record_size }
 
@@ -49,7 +53,7 @@ pub fn Coder.encode(edit self, records: [u8], edit payload: List<u8>) {
   payload.put_le32(crc.crc32c(0, records))
 
   count = records.size / record_size
-  var done: Size = 0
+  var done: Size = 0, misses: Size = 0
   loop {
     end = @predictor.run_hits(
       edit @scratch,
@@ -58,13 +62,34 @@ pub fn Coder.encode(edit self, records: [u8], edit payload: List<u8>) {
       (index, hit) => access.load(records, index) == hit,
     )
     if end >= count { break }
-    put_surprise(edit payload, end - done, @predictor.encode_surprise(access.load(records, end)))
+    surprise = @predictor.encode_surprise(access.load(records, end))
+    put_surprise(edit payload, end - done, surprise)
+    misses = if end == done and surprise.address is :spelled(_) { misses + 1 } else { 0 }
     done = end + 1
+    if misses >= misses_before_run {
+      done += @encode_misses(records[done * record_size..], edit payload)
+      misses = 0
+    }
   }
 
   if payload.size - checksum_size >= records.size {
     payload.truncate(checksum_size)
     payload.extend(records)
+  }
+}
+
+fn Coder.encode_misses(edit self, records: [u8], edit codes: List<u8>) -> Size {
+  hint.no_inline()
+  @predictor.run_misses(edit @scratch, records, surprise => put_surprise(edit codes, 0, surprise))
+}
+
+fn Coder.learn(edit self, records: [u8]) {
+  var done: Size = 0
+  loop {
+    done += @predictor.run_misses(edit @scratch, records[done * record_size..], _ => {})
+    if done >= records.size / record_size { break }
+    _ = @predictor.encode(access.load(records, done))
+    done += 1
   }
 }
 
@@ -79,7 +104,7 @@ pub fn Coder.decode(edit self, payload: [u8], edit records: [u8]) fails Problem 
   body = payload[checksum_size..]
   if body.size == records.size {
     records.copy_from(body)
-    for index in 0..records.size / record_size { _ = @predictor.encode(access.load(body, index)) }
+    @learn(body)
   } else {
     @decode_codes(body, edit records)
   }

@@ -1,3 +1,4 @@
+import random
 import ./access { Access }
 import ./plain_encoder { PlainEncoder }
 import ./processor { Workload }
@@ -141,6 +142,45 @@ test "a random block is stored, and still learned from" {
   expect sizes[1] < records.size / 10
 }
 
+// A few instructions make the contexts and successors right, and a few addresses the sources.
+test "runs of misses come back, whatever ends them" (seed: u64, steps: List<Step>, size: u16) {
+  var rng = random.new(seed)
+  instructions = 1 << rng.below(33)
+  misses = List.filled_by(Int(size % 5000), _ => Access {
+    instruction: u32(rng.below(instructions)),
+    address: if rng.below(200) == 0 { 0 } else { rng.next() },
+  })
+
+  records = records_of(misses + accesses_of(steps) + misses.last_items(50) + misses.first_items(50))
+  _ = round_trip([records, records])
+}
+
+// The block is stored, so the decoder learns from it by runs of misses too.
+test "a run of misses is ended by each source" {
+  var rng = random.new(1), accesses = List<Access>()
+  for address in [
+    1, 2, 3, 4, 5, 15, 16, 17, 18, 19, 29, 30, 31, 32, 33, 99, 100, 101, 102, 103, 113, 1, 2,
+  ] {
+    for _ in 0..40 {
+      accesses.push(Access { instruction: u32.wrap(rng.next()), address: rng.next() })
+    }
+
+    accesses.push(Access { instruction: 40, address: u64(1000 * address) })
+    for _ in 0..20 {
+      accesses.push(Access { instruction: u32.wrap(rng.next()), address: rng.next() })
+    }
+
+    accesses.push(Access { instruction: 44, address: accesses[accesses.size - 1].address +% 8 })
+  }
+
+  var predictor = Predictor.new()
+  clues = accesses.filter_map(each => predictor.encode(each)?.address)
+  expect Source.all.all(source => clues.has(:predicted(source)))
+
+  records = records_of(accesses)
+  expect round_trip([records]) == [checksum_size + records.size]
+}
+
 test "codes that are exactly as long as the records aren't mistaken for them" {
   // This takes a tag, an instruction and seven bytes of distance.
   records = records_of([Access { instruction: 40, address: 1 << 50 }])
@@ -169,7 +209,8 @@ test "a changed payload is refused, or means the same" (steps: List<Step>, at: u
   records = records_of(accesses_of(steps))
   var encoder = Coder.new(), payload = List<u8>()
   encoder.encode(records, edit payload)
-  payload[Int(at) % payload.size] = byte
+  edit changed = payload[Int(at) % payload.size]
+  changed = each(byte, changed)
   restored = decoded(payload, records.size / record_size) catch _ { return }
   expect restored == records
 }

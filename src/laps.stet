@@ -21,10 +21,10 @@ data Step {
 }
 
 // Working space for `run_hits`. What's in it makes no difference to any answer.
-pub type Scratch { steps: [Step; longest_lap], trail: Trail }
+pub type Scratch { steps: [Step; longest_lap], trail: Trail, distances: [u64; miss_chunk] }
 
 pub fn Scratch.new() -> Scratch {
-  Scratch { steps: [Step {}; longest_lap], trail: Trail.new() }
+  Scratch { steps: [Step {}; longest_lap], trail: Trail.new(), distances: [0; miss_chunk] }
 }
 
 // Takes in hits from `first` up to `end`, for as long as `accept` says that the expected access is

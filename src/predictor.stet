@@ -14,11 +14,11 @@
 must not panic
 
 import hint
-import ./access { Access }
+import ./access { Access, record_size }
 import ./framing { Count }
 import ./trail { Trail }
 
-part laps
+part laps, misses
 
 const context_bits = 14
 const site_bits = 12
@@ -167,8 +167,11 @@ inline fn Predictor.guess_from(
 }
 
 inline fn Predictor.instruction_clue(self, instruction: u32) -> InstructionClue {
-  successors = @successors[site_slot(@previous.instruction)]
   if instruction == @contexts[@context_slot()].instruction { return :expected }
+  successor_clue(@successors[site_slot(@previous.instruction)], instruction)
+}
+
+inline fn successor_clue(successors: Recent<u32>, instruction: u32) -> InstructionClue {
   if instruction == successors.newer { return :successor }
   if instruction == successors.older { return :older_successor }
   :spelled(instruction)
@@ -235,8 +238,10 @@ inline fn Site.move_to(edit self, address: u64, previous: u64) {
 // Fibonacci hashing, whose high bits depend on all of the key.
 inline fn scramble(key: u64) -> u64 { key *% 0x9e37_79b9_7f4a_7c15 }
 
-inline fn Predictor.context_slot(self) -> Int {
-  Int(scramble(@recent_instructions) >> (64 - context_bits))
+inline fn Predictor.context_slot(self) -> Int { context_slot_of(@recent_instructions) }
+
+inline fn context_slot_of(recent_instructions: u64) -> Int {
+  Int(scramble(recent_instructions) >> (64 - context_bits))
 }
 
 inline fn site_slot(instruction: u32) -> SiteSlot { Int(scramble(instruction) >> (64 - site_bits)) }
