@@ -25,6 +25,8 @@ pub const header_size = 16
 // A block's records take 192 KB, so they stay in the cache from one stage to the next.
 pub const max_count = 1 << 14
 
+pub const max_block_size = header_size + codec.max_payload_size(max_count)
+
 pub type Count = Int where 0 <= it <= max_count
 
 pub table Format | signature: Str {
@@ -52,6 +54,8 @@ fn Format.allows(self, count: Count, payload_size: u32) -> Bool {
 pub type Header { pub readonly count: Count, pub readonly payload_size: u32, payload_checksum: u32 }
 
 pub fn Header.is_end(self) -> Bool { @count == 0 }
+
+pub fn Header.block_size(self) -> Size { header_size + Int(@payload_size) }
 
 pub fn Header.verify(self, payload: [u8]) fails Problem {
   if crc.crc32c(0, payload) != @payload_checksum { fail :payload_checksum }

@@ -1,13 +1,15 @@
 // The command line of mtrace.
 
 import cli
+import cores
 import crc
 import io
 import sockets
-import tasks
 import ./access { record_size }
+import ./conveyor { Belts, Conveyor, Interrupted, stop_if_interrupted }
 import ./damage { Damaged }
 import ./framing { Format, max_count }
+import ./reading { Input }
 import ./processor { Processor, Workload }
 import ./trace_file
 
@@ -27,13 +29,6 @@ data Generate {
 
 Command is cli.Cli
 Generate is cli.Cli { accesses as "-n --accesses", workload as "-w --workload" }
-
-type Interrupted {}
-
-// Reading and writing a file never wait, so without this a signal would go unnoticed.
-fn stop_if_interrupted() {
-  if not tasks.yield_now() { fail Interrupted {} }
-}
 
 fn generate(output: cli.FileOrDash, options: Generate) {
   var processor = Processor.new(options.workload, options.seed)
@@ -58,35 +53,47 @@ fn convert(input: cli.FileOrDash, output: cli.FileOrDash, format: Format) {
     fail Mistake.same_file
   }
 
-  var reader = trace_file.Reader.new(io.reader_or_stdin(input.path()))
-  if reader.format() == format { fail Mistake.already(format) }
+  trace = Input.open(input.path())
+  if trace.format == format { fail Mistake.already(format) }
 
-  io.save_or_print(output.path(), add => {
-    trace_file.write(format, add, add_block => reader.each_block(records => {
-      stop_if_interrupted()
-      add_block(records)
-    }))
+  cores.each(2, stage => match stage {
+    0 => io.save_or_print(output.path(), add => {
+      trace_file.write(format, add, add_block => trace_file.each_block(trace.format, records => {
+        stop_if_interrupted()
+        add_block(records)
+      }))
+    })
+    else => conveyor.feed(:incoming, () => trace.send_blocks())
   })
 }
 
 fn check(input: cli.FileOrDash) {
-  var reader = trace_file.Reader.new(io.reader_or_stdin(input.path()))
+  trace = Input.open(input.path())
+  cores.each(2, stage => match stage {
+    0 => print_summary(trace.format)
+    else => conveyor.feed(:incoming, () => trace.send_blocks())
+  })
+}
+
+fn print_summary(format: Format) {
   var count = 0, checksum = u64(0)
-  reader.each_block(records => {
+  trace_file.each_block(format, records => {
     stop_if_interrupted()
     count += records.size / record_size
     checksum = crc.crc64(checksum, records)
   })
 
-  io.write_stdout("{reader.format()} trace, {count} accesses, checksum {checksum.hex(16)}\n")
+  io.write_stdout("{format} trace, {count} accesses, checksum {checksum.hex(16)}\n")
 }
 
 fn run(command: Command) {
-  match command {
-    :generate(output, options) => generate(output, options)
-    :compress(input, output) => convert(input, output, :compressed)
-    :restore(input, output) => convert(input, output, :raw)
-    :check(input) => check(input)
+  with Conveyor = Belts.new() {
+    match command {
+      :generate(output, options) => generate(output, options)
+      :compress(input, output) => convert(input, output, :compressed)
+      :restore(input, output) => convert(input, output, :raw)
+      :check(input) => check(input)
+    }
   }
 }
 

@@ -129,6 +129,50 @@ test "any trace is restored, even an empty one" (blocks: List<List<Step>>) with 
   })
 }
 
+// Between them, these fill batches with many blocks, with two, and with one and a part.
+const uneven_counts: List<Int> =
+  List.filled(700, 1) + [max_count, max_count, max_count, 9000, max_count, 1, max_count - 1, 2]
+
+fn uneven_blocks(workload: Workload) -> List<List<u8>> {
+  records = generated(workload, 1, uneven_counts.sum())
+  var at = 0
+  uneven_counts.map(count => {
+    at += count * record_size
+    copy records[at - count * record_size..at]
+  })
+}
+
+test "blocks of any sizes are restored, from a file or from standard input" with scenarios {
+  records = uneven_blocks(each(:loops, :random))
+  blocks = records.map(block => block[..])
+  (raw, small) = (file_of(:raw, blocks), file_of(:compressed, blocks))
+  name = each("in", "-")
+  with_tool(() => {
+    for (command, from, to) in [("compress", raw[..], small[..]), ("restore", small[..], raw[..])] {
+      write_file("in", from)
+      expect run_command("{command} {name} out", input: from) == CommandResult {}
+      expect read_file_bytes("out") == copy to
+    }
+  })
+}
+
+test "of two damaged blocks, the refusal names the first, however far in it is" with scenarios {
+  blocks = uneven_blocks(:loops)
+  file = file_of(:raw, blocks.map(block => block[..]))
+  number = each(0, 600, 700, 701, 703, blocks.size - 1)
+  offset = signature_size + blocks[..number].sum(block => header_size + block.size)
+  next = offset + header_size + blocks[number].size
+  damaged = with_byte(file, next, ~file[next])
+  with_tool(() => {
+    expect run_command("check -", input: damaged)
+      == refusal("a block's header doesn't match its checksum (at byte {next})")
+    expect run_command("compress - out", input: with_byte(damaged, next - 1, ~file[next - 1]))
+      == refusal("a block doesn't match its checksum (at byte {offset})")
+    expect run_command("compress - out", input: file[..next - 1])
+      == refusal("it's cut short (at byte {offset})")
+  })
+}
+
 test "a damaged input leaves the output as it was" with scenarios {
   (command, format) = each(("compress", Format.raw), ("restore", Format.compressed))
   file = file_of(format, [generated(:loops, 1, 50), generated(:chases, 1, 50)])

@@ -3,8 +3,9 @@
 import io
 import ./access { record_size }
 import ./codec
+import ./conveyor
 import ./damage { Damaged, Problem }
-import ./framing { Chain, Count, Format, header_size, max_count, signature_size }
+import ./framing { Chain, Count, Format, Header, header_size, max_count, signature_size }
 
 // What a compressed trace needs on either side: the predictor, and room for a block.
 type Coder { codec: codec.Coder, buffer: List<u8> }
@@ -19,55 +20,36 @@ fn coder_for(format: Format) -> Coder? {
   }
 }
 
-pub type Reader { input: io.Reader, chain: Chain, decoder: Coder? }
+// Passes on the records of each block on the incoming belt, once the block has been verified. It
+// only succeeds if the whole file is sound.
+pub fn each_block<E>(format: Format, visit: fn([u8]) fails E) {
+  var decoder = coder_for(format), offset = signature_size
+  conveyor.each_batch(:incoming, batch => {
+    var at = 0
+    for header in batch.headers {
+      payload = batch.bytes[at + header_size..at + header.block_size()]
+      read_block(header, payload, edit decoder, visit) catch Problem(problem) {
+        fail Damaged { problem, offset: offset + at }
+      }
 
-pub fn Reader.new(take input: io.Reader) -> Reader {
-  available = min(input.fill(signature_size), signature_size)
-  format = framing.format_of(input.buffered()[..available])
-    else fail Damaged { problem: :not_a_trace, offset: 0 }
-
-  input.skip(signature_size)
-  Reader { input, chain: Chain.new(format), decoder: coder_for(format) }
-}
-
-pub fn Reader.format(self) -> Format { @chain.format }
-
-// Passes on the records of each block once the block has been verified. It only succeeds if the
-// whole file is sound.
-pub fn Reader.each_block<E>(edit self, visit: fn([u8]) fails E) {
-  loop {
-    offset = @input.position()
-    has_more = @read_block(visit) catch Problem(problem) { fail Damaged { problem, offset } }
-    if not has_more { break }
-  }
-
-  if @input.fill(1) > 0 {
-    fail Damaged { problem: :trailing_bytes, offset: @input.position() }
-  }
-}
-
-// Returns false if the block was the one that marks the end.
-fn Reader.read_block<E>(edit self, visit: fn([u8]) fails E) -> Bool {
-  if @input.fill(header_size) < header_size { fail Problem.truncated }
-  header = @chain.open(@input.buffered()[..header_size])
-
-  block_size = header_size + Int(header.payload_size)
-  if @input.fill(block_size) < block_size { fail Problem.truncated }
-  payload = @input.buffered()[header_size..block_size]
-  header.verify(payload)
-
-  if not header.is_end() {
-    if edit @decoder is some(decoder) {
-      edit records = decoder.buffer[..header.count * record_size]
-      decoder.codec.decode(payload, edit records)
-      visit(records)
-    } else {
-      visit(payload)
+      at += header.block_size()
     }
-  }
 
-  @input.skip(block_size)
-  not header.is_end()
+    offset += batch.size
+  })
+}
+
+fn read_block<E>(header: Header, payload: [u8], edit decoder: Coder?, visit: fn([u8]) fails E) {
+  header.verify(payload)
+  if header.is_end() { return }
+
+  if edit decoder is some(coder) {
+    edit records = coder.buffer[..header.count * record_size]
+    coder.codec.decode(payload, edit records)
+    visit(records)
+  } else {
+    visit(payload)
+  }
 }
 
 // Writes a trace to `add`. `fill` passes the records of each block to the function that it's given.

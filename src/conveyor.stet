@@ -1,0 +1,116 @@
+// Carries batches of blocks from one thread to the next, so that reading, coding and writing go on
+// side by side. Each belt has a few batches that go round and round, which bounds the memory.
+//
+// A failure travels behind the batches that came before it. So the last thread deals with all that
+// was sound, and then fails as if it had done the work by itself.
+
+import io
+import tasks
+import ./damage { Damaged }
+import ./framing { Header, max_block_size }
+
+// Each hand-over may have to wake a thread, so a batch has room for two of the largest blocks. The
+// reader also wants the header after them.
+pub const batch_size = 2 * max_block_size + framing.header_size
+
+const batches_per_belt = 3
+
+// The first `size` bytes are whole blocks. A reader lists their headers, which it has verified.
+pub data Batch { bytes: List<u8>, size: Size = 0, headers: List<Header> = [] }
+
+pub type Belt = incoming | outgoing
+
+// The work was canceled, by a signal or by a failure on another thread.
+pub data Interrupted {}
+
+type Ending = finished | damaged(Damaged) | failed(io.Error)
+type Arrival = batch(Batch) | ending(Ending)
+
+// A batch's bytes aren't allocated until it's first used.
+type BeltState {
+  arrivals: Deque<Arrival> = Deque(),
+  spare: List<Batch> = List.filled(batches_per_belt, Batch { bytes: [] }),
+}
+
+pub type Belts { incoming: BeltState = BeltState {}, outgoing: BeltState = BeltState {} }
+
+pub locked port Conveyor = Belts { deliver, next_arrival, give_back, next_spare }
+
+pub fn Belts.new() -> Belts { Belts {} }
+
+const arrived = tasks.Notify.new()
+const given_back = tasks.Notify.new()
+
+fn Belts.state(self, belt: Belt) -> edit BeltState {
+  match belt {
+    :incoming => @incoming
+    :outgoing => @outgoing
+  }
+}
+
+fn Belts.deliver(edit self, belt: Belt, take arrival: Arrival) {
+  @state(belt).arrivals.push_back(arrival)
+  arrived.derive(Int(belt)).wake_all()
+}
+
+fn Belts.next_arrival(edit self, belt: Belt) -> Arrival? { @state(belt).arrivals.pop_front() }
+
+fn Belts.give_back(edit self, belt: Belt, take batch: Batch) {
+  @state(belt).spare.push(batch)
+  given_back.derive(Int(belt)).wake_all()
+}
+
+fn Belts.next_spare(edit self, belt: Belt) -> Batch? { @state(belt).spare.pop() }
+
+// Reading and writing a file never wait, so without this a signal could go unnoticed.
+pub fn stop_if_interrupted() {
+  if not tasks.yield_now() { fail Interrupted {} }
+}
+
+// Runs `work`, which sends batches on the belt, and then sends word of how it ended.
+pub fn feed(belt: Belt, work: fn() fails Damaged | io.Error | Interrupted) {
+  ending: Ending = {
+    work()
+    :finished
+  } catch failure {
+    match failure {
+      Damaged(damaged) => :damaged(damaged)
+      io.Error(error) => :failed(error)
+      Interrupted(interrupted) => fail interrupted
+    }
+  }
+
+  Conveyor.deliver(belt, :ending(ending))
+}
+
+// Waits for an empty batch.
+pub fn next_empty(belt: Belt) -> Batch {
+  stop_if_interrupted()
+  :ok(batch) = take given_back.derive(Int(belt)).wait_for_item(() => Conveyor.next_spare(belt))
+    else fail Interrupted {}
+
+  var empty = batch
+  if empty.bytes.is_empty() { empty.bytes = List.filled(batch_size, u8(0)) }
+  empty.size = 0
+  empty.headers.clear()
+  empty
+}
+
+pub fn send(belt: Belt, take batch: Batch) { Conveyor.deliver(belt, :batch(batch)) }
+
+// Visits each batch that's sent on the belt, and then fails if its sender did.
+pub fn each_batch<E>(belt: Belt, visit: fn(Batch) fails E) {
+  loop {
+    stop_if_interrupted()
+    match take arrived.derive(Int(belt)).wait_for_item(() => Conveyor.next_arrival(belt)) {
+      :ok(:batch(batch)) => {
+        visit(batch)
+        Conveyor.give_back(belt, batch)
+      }
+      :ok(:ending(:finished)) => return
+      :ok(:ending(:damaged(damaged))) => fail damaged
+      :ok(:ending(:failed(error))) => fail error
+      :not_yet | :done => fail Interrupted {}
+    }
+  }
+}

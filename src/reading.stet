@@ -1,0 +1,150 @@
+// Reads a trace file into batches of whole blocks, and verifies all of it but their payloads.
+
+import io
+import ./conveyor { Batch, batch_size }
+import ./damage { Damaged, Problem }
+import ./framing { Chain, Format, header_size, signature_size }
+
+// Small blocks are read at least this many bytes at a time.
+const least_read = 1 << 14
+
+// A file that grows while it's being read ends at the size that it had when it was opened.
+type Source =
+  | file(io.File, size: Size)
+  | stream(io.File)  // a named pipe or a device
+  | standard_input
+
+// `fetched` counts the bytes that have come from the source. `ahead` has those that are yet to be
+// used.
+data Cursor { fetched: Int = 0, ahead: List<u8> = [] }
+
+pub type Input { source: Source, pub readonly format: Format, start: Cursor }
+
+// Opens the file, or standard input if there's no path, and reads its signature.
+pub fn Input.open(path: Path?) -> Input {
+  source = open_source(path)
+  var cursor = Cursor {}, signature = [u8(0); signature_size], size = 0
+  while size < signature_size {
+    more = cursor.read(source, edit signature[size..])
+    if more == 0 { break }
+    size += more
+  }
+
+  format = framing.format_of(signature[..size])
+    else fail Damaged { problem: :not_a_trace, offset: 0 }
+
+  Input { source, format, start: cursor }
+}
+
+fn open_source(path: Path?) -> Source {
+  opened: io.File? = if path is some(name) { io.open(name) } else { io.open_stdin() }
+  file = take opened else return :standard_input
+  stat = file.stat()
+  if stat.kind is :file and stat.size > 0 { :file(file, stat.size) } else { :stream(file) }
+}
+
+// Reads what has arrived, waiting if nothing has. Returns 0 at the end of the input.
+fn Cursor.read(edit self, source: Source, edit into: [u8]) -> Size {
+  require into.size > 0
+
+  if @ahead.is_empty() {
+    match source {
+      :file(file, size) => {
+        wanted = min(into.size, size - @fetched)
+        if file.read_at(@fetched, edit into[..wanted]) < wanted { fail file.error(:busy) }
+        @fetched += wanted
+        return wanted
+      }
+      :stream(file) => {
+        _ = file.read_more(@fetched, edit @ahead)
+        @fetched += @ahead.size
+      }
+      :standard_input => return read_standard_input(edit into)
+    }
+  }
+
+  size = min(into.size, @ahead.size)
+  into[..size].copy_from(@ahead[..size])
+  @ahead.remove_range(0, size)
+  size
+}
+
+// io.Reader would read this into a buffer of its own, and it would then have to be copied.
+fn read_standard_input(edit into: [u8]) -> Size {
+  require into.size > 0
+
+  reason = match Stdin.read_into(edit into) {
+    :ok(size) => return size
+    :closed => return 0
+    :failed(reason) => reason
+    :canceled => :canceled
+    :timed_out => :busy
+    :malformed => :other
+  }
+
+  fail io.Error { path: "standard input", reason }
+}
+
+// Sends every block on the incoming belt. It only succeeds if the file ends where it should.
+pub fn Input.send_blocks(self) {
+  var splitter = Splitter { cursor: @start, chain: Chain.new(@format) }
+  while not splitter.has_ended {
+    var batch = conveyor.next_empty(:incoming)
+    splitter.fill(@source, edit batch) catch Problem(problem) {
+      fail Damaged { problem, offset: splitter.offset }
+    }
+
+    conveyor.send(:incoming, batch)
+  }
+
+  var next = [u8(0); 1]
+  if splitter.cursor.read(@source, edit next) > 0 {
+    fail Damaged { problem: :trailing_bytes, offset: splitter.offset }
+  }
+}
+
+// `offset` is where in the file the next block begins.
+type Splitter {
+  cursor: Cursor,
+  chain: Chain,
+  offset: Int = signature_size,
+  has_ended: Bool = false,
+}
+
+// Reads until the batch has a block, and keeps any others that have arrived with it.
+fn Splitter.fill(edit self, source: Source, edit batch: Batch) {
+  var filled = 0
+  while batch.headers.is_empty() {
+    // The blocks of a trace are usually alike, so a read of this size usually ends at a header.
+    block_size = if filled < header_size { 0 } else { @size_of_next(batch.bytes[..header_size]) }
+    wanted = max(2 * block_size + header_size, least_read)
+    more = @cursor.read(source, edit batch.bytes[filled..wanted])
+    if more == 0 { fail Problem.truncated }
+
+    filled += more
+    @take_blocks(edit batch, filled)
+  }
+
+  @cursor.ahead = batch.bytes[batch.size..filled] + @cursor.ahead
+}
+
+fn Splitter.size_of_next(self, header: [u8]) -> Size fails Problem {
+  var chain = @chain
+  chain.open(header).block_size()
+}
+
+// Lists the whole blocks among the bytes that have been read. A damaged header is left for later,
+// so that the blocks before it are sent first.
+fn Splitter.take_blocks(edit self, edit batch: Batch, filled: Size) {
+  while not @has_ended and filled - batch.size >= header_size {
+    var chain = @chain
+    header = chain.open(batch.bytes[batch.size..][..header_size]) catch _ { return }
+    if header.block_size() > filled - batch.size { return }
+
+    batch.headers.push(header)
+    batch.size += header.block_size()
+    @offset += header.block_size()
+    @chain = chain
+    @has_ended = header.is_end()
+  }
+}

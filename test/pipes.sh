@@ -1,0 +1,32 @@
+#!/bin/sh
+# A trace is the same whether it comes from a file, from standard input or through a named pipe.
+set -eu
+
+"$PROGRAM" generate raw -n 300000
+"$PROGRAM" compress raw small
+mkfifo in out
+
+try_sources() {
+  command=$1 from=$2 to=$3
+  "$PROGRAM" "$command" - - < "$from" | cmp - "$to"
+  cat "$from" | "$PROGRAM" "$command" /dev/stdin /dev/stdout | cmp - "$to"
+
+  # This arrives in pieces that have nothing to do with its blocks.
+  dd if="$from" bs=1001 status=none | "$PROGRAM" "$command" - - | cmp - "$to"
+
+  timeout 20 dd if="$from" of=in bs=1001 status=none &
+  timeout 20 "$PROGRAM" "$command" in out &
+  cmp out "$to"
+  wait
+}
+
+try_sources compress raw small
+try_sources restore small raw
+
+# Damage is reported at once, even if the other end of the pipe stays open.
+for name in - /dev/stdin; do
+  code=0
+  { head -c 24 raw; head -c 196608 /dev/zero; sleep 2; } |
+    timeout 1.5 "$PROGRAM" check $name 2> /dev/null || code=$?
+  [ "$code" = 1 ]
+done
