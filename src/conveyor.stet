@@ -34,7 +34,7 @@ type BeltState {
 
 pub type Belts { incoming: BeltState = BeltState {}, outgoing: BeltState = BeltState {} }
 
-pub locked port Conveyor = Belts { deliver, next_arrival, give_back, next_spare }
+pub locked port Conveyor = Belts { deliver, has_arrival, next_arrival, give_back, next_spare }
 
 pub fn Belts.new() -> Belts { Belts {} }
 
@@ -52,6 +52,8 @@ fn Belts.deliver(edit self, belt: Belt, take arrival: Arrival) {
   @state(belt).arrivals.push_back(arrival)
   arrived.derive(Int(belt)).wake_all()
 }
+
+fn Belts.has_arrival(self, belt: Belt) -> Bool { @state(belt).arrivals.size > 0 }
 
 fn Belts.next_arrival(edit self, belt: Belt) -> Arrival? { @state(belt).arrivals.pop_front() }
 
@@ -97,6 +99,9 @@ pub fn next_empty(belt: Belt) -> Batch {
 }
 
 pub fn send(belt: Belt, take batch: Batch) { Conveyor.deliver(belt, :batch(batch)) }
+
+// Whether the receiver has had all that's been sent so far.
+pub fn is_idle(belt: Belt) -> Bool { not Conveyor.has_arrival(belt) }
 
 // Visits each batch that's sent on the belt, and then fails if its sender did.
 pub fn each_batch<E>(belt: Belt, visit: fn(Batch) fails E) {

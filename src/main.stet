@@ -11,7 +11,8 @@ import ./damage { Damaged }
 import ./framing { Format, max_count }
 import ./reading { Input }
 import ./processor { Processor, Workload }
-import ./trace_file
+import ./trace_file { Reader }
+import ./writing
 
 // Generates, compresses, restores and checks memory traces. A file that's named - is standard input
 // or output.
@@ -31,16 +32,22 @@ Command is cli.Cli
 Generate is cli.Cli { accesses as "-n --accesses", workload as "-w --workload" }
 
 fn generate(output: cli.FileOrDash, options: Generate) {
+  cores.each(2, stage => match stage {
+    0 => writing.save(output.path())
+    else => send_generated(options)
+  })
+}
+
+fn send_generated(options: Generate) {
   var processor = Processor.new(options.workload, options.seed)
   var records = List.filled(max_count * record_size, u8(0))
-  io.save_or_print(output.path(), add => trace_file.write(:raw, add, add_block => {
+  writing.send_trace(:raw, (edit output) => {
     for done in 0..options.accesses by max_count {
-      stop_if_interrupted()
       size = min(options.accesses - done, max_count) * record_size
       processor.fill(edit records[..size])
-      add_block(records[..size])
+      output.add_block(records[..size])
     }
-  }))
+  })
 }
 
 // Either of these usually means that the files were named in the wrong order, or one was named
@@ -56,15 +63,21 @@ fn convert(input: cli.FileOrDash, output: cli.FileOrDash, format: Format) {
   trace = Input.open(input.path())
   if trace.format == format { fail Mistake.already(format) }
 
-  cores.each(2, stage => match stage {
-    0 => io.save_or_print(output.path(), add => {
-      trace_file.write(format, add, add_block => trace_file.each_block(trace.format, records => {
-        stop_if_interrupted()
-        add_block(records)
-      }))
-    })
+  cores.each(3, stage => match stage {
+    0 => writing.save(output.path())
+    1 => send_converted(trace.format, format, is_printed: output.path() is none)
     else => conveyor.feed(:incoming, () => trace.send_blocks())
   })
+}
+
+fn send_converted(from: Format, to: Format, is_printed: Bool) {
+  var reader = Reader.new(from)
+  writing.send_trace(to, (edit output) => conveyor.each_batch(:incoming, batch => {
+    reader.each_block(batch, records => output.add_block(records))
+
+    // The next program in a pipeline gets what there is, while this one waits for more.
+    if is_printed and conveyor.is_idle(:incoming) { output.flush() }
+  }))
 }
 
 fn check(input: cli.FileOrDash) {
@@ -76,12 +89,12 @@ fn check(input: cli.FileOrDash) {
 }
 
 fn print_summary(format: Format) {
-  var count = 0, checksum = u64(0)
-  trace_file.each_block(format, records => {
+  var count = 0, checksum = u64(0), reader = Reader.new(format)
+  conveyor.each_batch(:incoming, batch => reader.each_block(batch, records => {
     stop_if_interrupted()
     count += records.size / record_size
     checksum = crc.crc64(checksum, records)
-  })
+  }))
 
   io.write_stdout("{format} trace, {count} accesses, checksum {checksum.hex(16)}\n")
 }

@@ -35,3 +35,8 @@ try_damage restore small
 
 # What reached a pipe before the damage was found doesn't pass for a whole trace.
 { cat small; echo; } | "$PROGRAM" restore - - 2> /dev/null | expect_refused check -
+
+# The sound blocks before the damage are all sent, and nothing else is.
+size=$(wc -c < small)
+head -c $((size - 1)) small | "$PROGRAM" restore - - 2> /dev/null | cat > sent
+head -c -16 raw | cmp - sent

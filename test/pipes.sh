@@ -30,3 +30,12 @@ for name in - /dev/stdin; do
     timeout 1.5 "$PROGRAM" check $name 2> /dev/null || code=$?
   [ "$code" = 1 ]
 done
+
+# A block is passed on while the next is still awaited.
+for command in compress restore; do
+  if [ $command = compress ]; then from=raw to=small; else from=small to=raw; fi
+  expected=$(($(wc -c < $to) - 16))
+  { head -c -16 $from; sleep 2; } | "$PROGRAM" $command - - 2> /dev/null |
+    timeout 1.5 head -c $expected > early
+  head -c $expected $to | cmp - early
+done
