@@ -10,6 +10,7 @@ import ./conveyor { Belts, Conveyor, Interrupted, stop_if_interrupted }
 import ./damage { Damaged }
 import ./framing { Format, max_count }
 import ./reading { Input }
+import ./pipes
 import ./processor { Processor, Workload }
 import ./trace_file { Reader }
 import ./writing
@@ -66,8 +67,15 @@ fn convert(input: cli.FileOrDash, output: cli.FileOrDash, format: Format) {
   cores.each(3, stage => match stage {
     0 => writing.save(output.path())
     1 => send_converted(trace.format, format, is_printed: output.path() is none)
-    else => conveyor.feed(:incoming, () => trace.send_blocks())
+    else => send_input(input, trace)
   })
+}
+
+fn send_input(input: cli.FileOrDash, trace: Input) {
+  pipes.as_reader(
+    input.path() else "/dev/stdin",
+    () => conveyor.feed(:incoming, () => trace.send_blocks()),
+  )
 }
 
 fn send_converted(from: Format, to: Format, is_printed: Bool) {
@@ -84,7 +92,7 @@ fn check(input: cli.FileOrDash) {
   trace = Input.open(input.path())
   cores.each(2, stage => match stage {
     0 => print_summary(trace.format)
-    else => conveyor.feed(:incoming, () => trace.send_blocks())
+    else => send_input(input, trace)
   })
 }
 

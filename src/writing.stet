@@ -4,7 +4,11 @@ import io
 import ./conveyor { Batch, Interrupted, batch_size }
 import ./damage { Damaged }
 import ./framing { Format }
+import ./pipes
 import ./trace_file { Writer }
+
+// This many batches are more than a pipe holds, so once they're written its reader has begun.
+const batches_past_pipe = 4
 
 // Gathers the pieces of a file into batches, and sends them on the outgoing belt.
 type Gatherer { batch: Batch? = none }
@@ -53,7 +57,10 @@ pub fn send_trace(format: Format, fill: fn(edit Output) fails Damaged | io.Error
 
 // Writes what's sent to the file, or to standard output if there's no path.
 pub fn save(path: Path?) {
-  io.save_or_print(path, add => {
-    conveyor.each_batch(:outgoing, batch => add(batch.bytes[..batch.size]))
-  })
+  var batches = 0
+  io.save_or_print(path, add => conveyor.each_batch(:outgoing, batch => {
+    add(batch.bytes[..batch.size])
+    batches += 1
+    if batches == batches_past_pipe { pipes.join_reader(path else "/dev/stdout") }
+  }))
 }

@@ -39,3 +39,12 @@ for command in compress restore; do
     timeout 1.5 head -c $expected > early
   head -c $expected $to | cmp - early
 done
+
+# Two runs that meet on their pipe's CPU do so quietly, and the writer still sees the reader go.
+{ "$PROGRAM" generate - -n 3000000 | "$PROGRAM" check - > summary; } 2> messages
+grep -q '^raw trace, 3000000 accesses' summary
+[ ! -s messages ]
+
+timeout 20 "$PROGRAM" generate - -n 1000000000000 2> messages |
+  timeout 0.5 "$PROGRAM" check - || true
+[ "$(cat messages)" = "mtrace: \"standard output\": it's closed" ]
