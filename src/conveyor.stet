@@ -7,11 +7,7 @@
 import io
 import tasks
 import ./damage { Damaged }
-import ./framing { Header, max_block_size }
-
-// Each hand-over may have to wake a thread, so a batch has room for two of the largest blocks. The
-// reader also wants the header after them.
-pub const batch_size = 2 * max_block_size + framing.header_size
+import ./framing { Header }
 
 const batches_per_belt = 3
 
@@ -85,8 +81,8 @@ pub fn feed(belt: Belt, work: fn() fails Damaged | io.Error | Interrupted) {
   Conveyor.deliver(belt, :ending(ending))
 }
 
-// Waits for an empty batch.
-pub fn next_empty(belt: Belt) -> Batch {
+// Waits for an empty batch. All of a belt's batches have the same size.
+pub fn next_empty(belt: Belt, batch_size: Size) -> Batch {
   stop_if_interrupted()
   :ok(batch) = take given_back.derive(Int(belt)).wait_for_item(() => Conveyor.next_spare(belt))
     else fail Interrupted {}

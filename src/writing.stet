@@ -1,27 +1,34 @@
 // Writes a trace file from batches, so that the thread that makes them doesn't wait for each write.
 
+import file_changes
 import io
-import ./conveyor { Batch, Interrupted, batch_size }
+import tasks
+import ./conveyor { Batch, Interrupted }
 import ./damage { Damaged }
 import ./framing { Format }
 import ./pipes
 import ./trace_file { Writer }
 
-// This many batches are more than a pipe holds, so once they're written its reader has begun.
-const batches_past_pipe = 4
+// A file takes writes fastest if they begin and end at round offsets.
+const batch_size = 384 * 1024
+
+// This is more than a pipe holds, so once it has been written, the pipe's reader has begun.
+const past_pipe = 3 << 19
+
+const sync_interval = 1 << 24
 
 // Gathers the pieces of a file into batches, and sends them on the outgoing belt.
 type Gatherer { batch: Batch? = none }
 
-// A piece isn't divided, so a batch ends with a block or with the header of the next one.
 fn Gatherer.add(edit self, piece: [u8]) {
-  require piece.size <= batch_size
-
-  if @batch is some(batch) and batch.size + piece.size > batch_size { @flush() }
-  if @batch is none { @batch = conveyor.next_empty(:outgoing) }
-  if edit @batch is some(batch) {
-    batch.bytes[batch.size..][..piece.size].copy_from(piece)
-    batch.size += piece.size
+  var rest = piece
+  while not rest.is_empty() {
+    var batch = @batch.take() else conveyor.next_empty(:outgoing, batch_size)
+    size = min(rest.size, batch_size - batch.size)
+    batch.bytes[batch.size..][..size].copy_from(rest[..size])
+    batch.size += size
+    rest = rest[size..]
+    if batch.size == batch_size { conveyor.send(:outgoing, batch) } else { @batch = batch }
   }
 }
 
@@ -57,10 +64,50 @@ pub fn send_trace(format: Format, fill: fn(edit Output) fails Damaged | io.Error
 
 // Writes what's sent to the file, or to standard output if there's no path.
 pub fn save(path: Path?) {
-  var batches = 0
-  io.save_or_print(path, add => conveyor.each_batch(:outgoing, batch => {
+  name = path else return write_in_order("/dev/stdout", bytes => io.write_stdout(bytes))
+  if is_plain_file(name) {
+    save_file(name)
+  } else {
+    io.save_or_print(name, add => write_in_order(name, add))
+  }
+}
+
+fn write_in_order(path: Path, add: fn([u8]) fails io.Error) {
+  var written = 0
+  conveyor.each_batch(:outgoing, batch => {
     add(batch.bytes[..batch.size])
-    batches += 1
-    if batches == batches_past_pipe { pipes.join_reader(path else "/dev/stdout") }
-  }))
+    if written < past_pipe <= written + batch.size { pipes.join_reader(path) }
+    written += batch.size
+  })
+}
+
+// Whether the name is free, or is a regular file's. If that can't be told, saving will say why.
+fn is_plain_file(path: Path) -> Bool {
+  stat = io.stat_no_follow(path) catch _ { return false }
+  stat is none or stat?.kind == :file
+}
+
+// The disk is the slowest part, so it's set to work after every `interval` bytes, and not only by
+// the sync that ends the save.
+fn save_file(path: Path, interval: Size = sync_interval) {
+  file_changes.save_by_writer(path, (edit writer) => {
+    var synced = 0
+    conveyor.each_batch(:outgoing, batch => {
+      writer.add(batch.bytes[..batch.size])
+      if writer.position() - synced >= interval {
+        synced = writer.position()
+        start_sync(edit writer)
+      }
+    })
+
+    // This learns whether the last of those failed.
+    if synced > 0 { writer.sync() }
+  })
+}
+
+// A sync carries on when the wait for it is canceled, and the next one reports how it ended.
+fn start_sync(edit writer: file_changes.Writer) {
+  var failure: io.Error? = none
+  _ = tasks.race(() => writer.sync() catch error { failure = error }, () => tasks.sleep(0s))
+  if failure is some(error) and error.reason is not :canceled { fail error }
 }

@@ -25,3 +25,8 @@ chases 30
 mixed 40
 random 12001
 END
+
+# A file of this length is synced several times while it's being written.
+"$PROGRAM" generate raw -n 6000000
+"$PROGRAM" generate - -n 6000000 | cmp - raw
+rm raw
