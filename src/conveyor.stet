@@ -11,8 +11,10 @@ import ./framing { Header }
 
 const batches_per_belt = 3
 
-// The first `size` bytes are whole blocks. A reader lists their headers, which it has verified.
-pub data Batch { bytes: List<u8>, size: Size = 0, headers: List<Header> = [] }
+// The first `size` bytes are a part of a file. A reader sends whole blocks, and lists their
+// headers, which it has verified. A sender makes `bytes` as long as it needs, and it then stays
+// that long.
+pub data Batch { bytes: List<u8> = [], size: Size = 0, headers: List<Header> = [] }
 
 pub type Belt = incoming | outgoing
 
@@ -22,10 +24,9 @@ pub data Interrupted {}
 type Ending = finished | damaged(Damaged) | failed(io.Error)
 type Arrival = batch(Batch) | ending(Ending)
 
-// A batch's bytes aren't allocated until it's first used.
 type BeltState {
   arrivals: Deque<Arrival> = Deque(),
-  spare: List<Batch> = List.filled(batches_per_belt, Batch { bytes: [] }),
+  spare: List<Batch> = List.filled(batches_per_belt, Batch {}),
 }
 
 pub type Belts { incoming: BeltState = BeltState {}, outgoing: BeltState = BeltState {} }
@@ -81,14 +82,13 @@ pub fn feed(belt: Belt, work: fn() fails Damaged | io.Error | Interrupted) {
   Conveyor.deliver(belt, :ending(ending))
 }
 
-// Waits for an empty batch. All of a belt's batches have the same size.
-pub fn next_empty(belt: Belt, batch_size: Size) -> Batch {
+// Waits for an empty batch.
+pub fn next_empty(belt: Belt) -> Batch {
   stop_if_interrupted()
   :ok(batch) = take given_back.derive(Int(belt)).wait_for_item(() => Conveyor.next_spare(belt))
     else fail Interrupted {}
 
   var empty = batch
-  if empty.bytes.is_empty() { empty.bytes = List.filled(batch_size, u8(0)) }
   empty.size = 0
   empty.headers.clear()
   empty

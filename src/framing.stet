@@ -25,8 +25,6 @@ pub const header_size = 16
 // A block's records take 192 KB, so they stay in the cache from one stage to the next.
 pub const max_count = 1 << 14
 
-pub const max_block_size = header_size + codec.max_payload_size(max_count)
-
 pub type Count = Int where 0 <= it <= max_count
 
 pub table Format | signature: Str {

@@ -3,12 +3,10 @@
 import io
 import ./conveyor { Batch }
 import ./damage { Damaged, Problem }
-import ./framing { Chain, Format, header_size, max_block_size, signature_size }
+import ./framing { Chain, Format, header_size, signature_size }
 
-// Each hand-over may have to wake a thread, so a batch has room for a few of the largest blocks,
-// and for the header after them.
+// Each hand-over may have to wake a thread, so a batch is more than one block.
 const blocks_per_read = 2
-const batch_size = blocks_per_read * max_block_size + header_size
 
 // Small blocks are read at least this many bytes at a time.
 const least_read = 1 << 14
@@ -94,7 +92,7 @@ fn read_standard_input(edit into: [u8]) -> Size {
 pub fn Input.send_blocks(self) {
   var splitter = Splitter { cursor: @start, chain: Chain.new(@format) }
   while not splitter.has_ended {
-    var batch = conveyor.next_empty(:incoming, batch_size)
+    var batch = conveyor.next_empty(:incoming)
     splitter.fill(@source, edit batch) catch Problem(problem) {
       fail Damaged { problem, offset: splitter.offset }
     }
@@ -123,6 +121,7 @@ fn Splitter.fill(edit self, source: Source, edit batch: Batch) {
     // The blocks of a trace are usually alike, so a read of this size usually ends at a header.
     block_size = if filled < header_size { 0 } else { @size_of_next(batch.bytes[..header_size]) }
     wanted = max(blocks_per_read * block_size + header_size, least_read)
+    batch.bytes.grow_to(wanted, 0)
     more = @cursor.read(source, edit batch.bytes[filled..wanted])
     if more == 0 { fail Problem.truncated }
 

@@ -19,16 +19,17 @@ const lead = 32
 // `lag` is how far before `end` this part of the list was last walked.
 pub data Cursor { end: u32 = 0, lag: u32 = 0 }
 
+// A list of zeros takes no memory until it's written, so a trace without chases doesn't pay for it.
 pub type Trail {
   pub cursor: Cursor,
-  slots: Box<[u32; length]>,
+  slots: List<u32> where it.size == length,
   landmarks: Box<[u32; 1 << landmark_bits]>,
 }
 
 pub fn Trail.new() -> Trail {
   Trail {
     cursor: Cursor {},
-    slots: Box.of([u32(0); length]),
+    slots: List.filled(length, u32(0)),
     landmarks: Box.of([u32(0); 1 << landmark_bits]),
   }
 }

@@ -23,8 +23,10 @@ type Gatherer { batch: Batch? = none }
 fn Gatherer.add(edit self, piece: [u8]) {
   var rest = piece
   while not rest.is_empty() {
-    var batch = @batch.take() else conveyor.next_empty(:outgoing, batch_size)
+    var batch = @batch.take() else conveyor.next_empty(:outgoing)
     size = min(rest.size, batch_size - batch.size)
+    batch.bytes.reserve(batch_size - batch.bytes.size)
+    batch.bytes.grow_to(batch.size + size, 0)
     batch.bytes[batch.size..][..size].copy_from(rest[..size])
     batch.size += size
     rest = rest[size..]
