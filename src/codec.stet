@@ -95,7 +95,7 @@ fn Coder.learn(edit self, records: [u8]) {
 
 // Fills `records`, which has to have the block's size, from the block's payload.
 pub fn Coder.decode(edit self, payload: [u8], edit records: [u8]) fails Problem {
-  require records.size % record_size == 0
+  require records.size % record_size == 0, records.size <= max_count * record_size
 
   // Records are only returned if they match the checksum that came with them.
   claim if succeeds { payload.le32(0) == crc.crc32c(0, records) }
@@ -114,6 +114,8 @@ pub fn Coder.decode(edit self, payload: [u8], edit records: [u8]) fails Problem 
 }
 
 fn Coder.decode_codes(edit self, codes: [u8], edit records: [u8]) fails Problem {
+  require records.size <= max_count * record_size
+
   count = records.size / record_size
   var at: Size = 0, done = 0
   while at < codes.size {

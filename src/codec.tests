@@ -110,7 +110,7 @@ test "a chase comes back, whichever step a run of hits begins and ends at" {
 }
 
 test "a loop comes back if its lap is as long as can be repeated, or longer" {
-  size = each(31, 32, 33)
+  size = each(31, 32, 33, 255, 256, 257)
   _ = round_trip([
     records_of(List.filled_by(10 * size, index => Access {
       instruction: u32(4 * (index % size)),

@@ -7,7 +7,7 @@
 
 part of predictor
 
-const longest_lap = 32
+const longest_lap = 256
 
 // After a surprise, it takes this many hits to flush it from the recent instructions.
 const settling_hits = 8
