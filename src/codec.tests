@@ -109,6 +109,27 @@ test "a chase comes back, whichever step a run of hits begins and ends at" {
   _ = round_trip(records.chunks(each(31, 61) * record_size).list())
 }
 
+// Every third node is one stride on from the last, and yet the list doesn't keep to that stride.
+test "a list comes back from short blocks, which end at every step of a lap" {
+  has_counter = each(false, true)
+  var accesses = List<Access>()
+  for index in 0..400 {
+    node = 4096 * (index % 30 / 3).pow(3) + 64 * (index % 3)
+    accesses.push(Access { instruction: 40, address: u64(node) })
+    accesses.push(Access { instruction: 44, address: u64(node + 8) })
+    accesses.push(Access { instruction: 48, address: u64(if has_counter { index } else { node }) })
+  }
+
+  records = records_of(accesses)
+  var at = 600 * record_size, blocks: List<[u8]> = [records[..at]]
+  for count in [4, 4, 4, 5, 5, 5, 13, 13, 13, 13, 13, 13, 13, 13, 13] {
+    blocks.push(records[at..at + count * record_size])
+    at += count * record_size
+  }
+
+  _ = round_trip(blocks)
+}
+
 test "a loop comes back if its lap is as long as can be repeated, or longer" {
   size = each(31, 32, 33, 255, 256, 257)
   _ = round_trip([
@@ -179,6 +200,10 @@ test "a run of misses is ended by each source" {
 
   records = records_of(accesses)
   expect round_trip([records]) == [checksum_size + records.size]
+
+  // With these hits after them, they aren't stored, and so their codes are compared too.
+  coded = records + List.filled(records.size, u8(0))
+  expect round_trip([coded])[0] < coded.size
 }
 
 test "codes that are exactly as long as the records aren't mistaken for them" {

@@ -2,8 +2,8 @@
 //
 // A hit changes neither the instruction nor the source that a context names. So once the recent
 // instructions are what they were a few hits ago, the same steps repeat until the run ends, with no
-// need to look at the contexts. One round of those steps is a lap. If it's short, and each step
-// keeps to one stride, the sites needn't be kept up to date either.
+// need to look at the contexts. One round of those steps is a lap. If it's short, and it either
+// keeps to fixed strides or chases a list, its sites are only brought up to date when the run ends.
 
 part of predictor
 
@@ -20,7 +20,7 @@ data Step {
   recent_instructions: u64 = 0,
 }
 
-// Working space for `run_hits`. What's in it makes no difference to any answer.
+// Working space for `run_hits` and `run_misses`. What's in it makes no difference to any answer.
 pub type Scratch { steps: [Step; longest_lap], trail: Trail, distances: [u64; miss_chunk] }
 
 pub fn Scratch.new() -> Scratch {
@@ -36,6 +36,7 @@ pub inline fn Predictor.run_hits(
   end: Count,
   accept: fn(Count, Access) -> Bool,
 ) -> Count {
+  // Take one hit at a time until a lap closes. It begins here, or else once things have settled.
   var index: Count = first, size = 0, limit = settling_hits, start = @recent_instructions
   loop {
     if index >= end { return index }
@@ -141,6 +142,7 @@ inline fn Predictor.keeps_stride(self, step: Step, previous: u64, previous_strid
     and @guess_from(step.instruction, step.source, site, previous) == site.address +% site.stride
 }
 
+// Steps that share a site change each other's guesses, so they can't be run in registers.
 inline fn has_own_sites<n>(lap: [Step]) -> Bool {
   for step in 0..n {
     for earlier in 0..step {
@@ -262,6 +264,7 @@ inline fn accepts_lap<n>(
   true
 }
 
+// A site's `recent_strides`, once it has taken this stride in each of the laps.
 inline fn after_laps(recent_strides: u64, laps: Size, stride: u64) -> u64 {
   var shifted = recent_strides
   for _ in 0..min(laps, 4) { shifted = (shifted <<% 16) ^ stride }

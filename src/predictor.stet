@@ -8,6 +8,9 @@
 // Only surprises are written to the large tables. That keeps a long sweep from flushing out a list
 // that took a whole walk to learn, and it keeps hits fast.
 //
+// `encode` and `decode` take one access at a time, and define the rules. laps.stet and misses.stet
+// take in whole runs, and have to leave the same state, so a change to a rule is made there too.
+//
 // All that's here is part of the compressed format. After any change to a size, a hash or a rule
 // for learning, old files can't be restored, so change the format's signature too.
 
