@@ -20,7 +20,6 @@
 must not panic
 
 import crc
-import hint
 import leb128
 import ./access { record_size }
 import ./damage { Problem }
@@ -79,7 +78,6 @@ pub fn Coder.encode(edit self, records: [u8], edit payload: List<u8>) {
 }
 
 fn Coder.encode_misses(edit self, records: [u8], edit codes: List<u8>) -> Size {
-  hint.no_inline()
   @predictor.run_misses(edit @scratch, records, surprise => put_surprise(edit codes, 0, surprise))
 }
 

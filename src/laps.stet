@@ -215,23 +215,25 @@ inline fn Predictor.run_chase<n>(
   }
 
   var index: Count = first, cursor = trail.cursor
-  var start = region_start(instructions[0], node.address)
-  while index <= end - n {
-    slot = slot_from(start, node.address)
-    next = @followers[slot]
-    var addresses = [next; n]
-    for step in 1..n { addresses[step] = next +% fields[step] }
-    if not accepts_lap<n>(index, instructions, addresses, accept) { break }
+  var is_hit = true
+  while is_hit and index <= end - n {
+    // Hashing once for each region keeps that out of the wait from one node to the next.
+    region = region_of(node.address)
+    start = region_start(instructions[0], node.address)
+    while index <= end - n and region_of(node.address) == region {
+      slot = slot_from(start, node.address)
+      next = @followers[slot]
+      var addresses = [next; n]
+      for step in 1..n { addresses[step] = next +% fields[step] }
+      if not accepts_lap<n>(index, instructions, addresses, accept) {
+        is_hit = false
+        break
+      }
 
-    @followers.prefetch(trail.pass(edit cursor, u32(slot)))
-    if region_of(next ^ node.address) != 0 {
-      // As a branch, this keeps the hash out of the wait from one node to the next.
-      hint.cold_path()
-      start = region_start(instructions[0], next)
+      @followers.prefetch(trail.pass(edit cursor, u32(slot)))
+      node.move_to(next, node.address +% fields[n - 1])
+      index += n
     }
-
-    node.move_to(next, node.address +% fields[n - 1])
-    index += n
   }
 
   trail.cursor = cursor

@@ -16,7 +16,6 @@
 
 must not panic
 
-import hint
 import ./access { Access, record_size }
 import ./framing { Count }
 import ./trail { Trail }
