@@ -16,21 +16,25 @@ Build it with `stet release -o out/mtrace`, and put out/ on your PATH.
 An output file is replaced, but only once the whole run has succeeded. The exit code is 1 if the input is damaged, truncated or not a trace, 2 for a wrong command line, and 3 if reading or writing fails.
 
 ## Size and speed
-These are for 100 million accesses, which take 1.2 GB raw. Each time is the best of three, on one core of a 2.7 GHz Xeon, with the input cached and the output discarded. Memory stays at about 12 MB, even for a billion.
+These are for 100 million accesses, which take 1.2 GB raw. Each time is the best of three, on four virtual CPUs of a shared Xeon, with the input cached. Generating and compressing save a file, and include its sync. Restoring writes to a pipe that `cat` reads, and the pipe alone takes 0.4 to 0.6 s.
 
-| Workload | What the processor runs | Compressed | Compress | Restore |
-|-|-|-:|-:|-:|
-| sweeps | strided passes over arrays | 0.14 MB | 0.5 s | 0.5 s |
-| loops | matrix loops, with a rare branch | 2.6 MB | 0.6 s | 0.5 s |
-| chases | walks of linked lists that slowly change | 0.65 MB | 1.0 s | 1.0 s |
-| mixed | all of those, and hash lookups | 2.2 MB | 0.7 s | 0.5 s |
-| random | random bits | 1.2 GB | 3.0 s | 2.3 s |
+| Workload | What the processor runs | Compressed | Generate | Compress | Check | Restore |
+|-|-|-:|-:|-:|-:|-:|
+| sweeps | strided passes over arrays | 0.14 MB | 0.5 s | 0.2 s | 0.1 s | 0.5 s |
+| loops | matrix loops, with a rare branch | 2.6 MB | 0.5 s | 0.3 s | 0.2 s | 0.5 s |
+| chases | walks of linked lists that slowly change | 0.65 MB | 0.5 s | 0.4 s | 0.3 s | 0.5 s |
+| mixed | all of those, and hash lookups | 2.2 MB | 0.5 s | 0.2 s | 0.2 s | 0.5 s |
+| random | random bits | 1.2 GB | 0.6 s | 2.0 s | 1.1 s | 1.3 s |
+
+A billion mixed accesses go through either of the pipelines above in 3.6 s. Memory stays at 13 to 16 MB for a compressed trace, 9 MB of which is the predictor, and at about 4 MB for a raw one.
+
+Reading, coding and writing each have a thread. On Linux, the thread that reads a pipe keeps to one CPU, and if another mtrace is writing that pipe, its writing thread joins it there (src/pipes.stet).
 
 ## The formats
-Each is described at the top of its file: an access's record in src/access.stet, the blocks and checksums of both kinds of file in src/framing.stet, and the codes in src/codec.stet. src/predictor.stet says what the codes refer to.
+Each is described at the top of its file: an access's record in src/access.stet, the blocks and checksums of both kinds of file in src/framing.stet, and the codes in src/codec.stet. src/predictor.stet says what the codes refer to, and src/laps.stet and src/misses.stet apply its rules to whole runs at once.
 
 ## What's proved
-- From the same state, the decoder's predictor turns what the encoder's says about any access back into that access, and the two are then in the same state again. Writing that as bytes and reading it back is only tested.
+- Taking one access at a time from the same state, the decoder's predictor turns what the encoder's says about any access back into that access, and the two are then in the same state again. But the program takes most accesses in runs of hits or of misses. That those have the same effect is only tested, and so is writing the codes as bytes and reading them back.
 - No block grows by more than four bytes.
 - A block's header and payload are accepted as they were written, and refused if one byte of the payload has changed.
 - No bytes can crash the code that checks a header, or that encodes or decodes a block. The code that feeds it from files is only tested.
@@ -38,9 +42,11 @@ Each is described at the top of its file: an access's record in src/access.stet,
 **Checked on every run:** each restored block has to match the checksum of the original accesses.
 
 ## What's only tested
-- Whole traces come back byte for byte, for generated inputs and for every workload. The encoder matches a slow, plain one.
+- Whole traces come back byte for byte, for generated inputs and for every workload. The encoder matches a slow, plain one, and after each block both sides have the state of a predictor that took one access at a time.
+- The processor makes the same traces as a slow, plain one.
 - Files are refused if they're cut short or changed at any byte, or have blocks dropped, repeated or moved. The checksums catch accidents, and not forgery.
 - A kill, a power loss or a failing disk leaves the old output file or the whole new one.
+- The threads keep the blocks in order, and report the first damage in a file.
 - How much each workload shrinks.
 
-Speed and memory were measured by hand. slow/billion.sh runs a billion accesses of each workload through every command, in about four minutes.
+Speed and memory were measured by hand. slow/billion.sh runs a billion accesses of each workload through every command, in about two minutes.
