@@ -213,3 +213,34 @@ test "whatever fails, the output is the old file or the whole new one" with scen
     check_all_or_nothing(command, reads: ["check out"])
   })
 }
+
+// An earlier build saved these files, and printed their summaries. Never make them again, since
+// users have such files too. odd.mtz has stored blocks, uneven ones, every kind of code, and enough
+// instructions and addresses to collide in each of the predictor's tables.
+const saved = embed "saved/"
+
+test "files that an earlier build saved still open" with scenarios {
+  (name, summary) = each(
+    ("empty.mtz", "compressed trace, 0 accesses, checksum 0000000000000000"),
+    ("loops.mtz", "compressed trace, 40000 accesses, checksum ffc54a96fa5dabcd"),
+    ("odd.mtz", "compressed trace, 16368 accesses, checksum c8bddfc1b8b13497"),
+    ("sweeps.mtz", "compressed trace, 100000 accesses, checksum 12d0398fc1c1a575"),
+    ("short.raw", "raw trace, 24 accesses, checksum c0ceeeee0b7f01d8"),
+  )
+
+  with_tool(() => {
+    for (saved_name, bytes) in saved { write_file(saved_name, bytes) }
+    expect run_command("check {name}") == CommandResult { stdout: "{summary}\n" }
+  })
+}
+
+// A raw trace with full blocks is too large to keep, so this has the CRC-32 of the earlier build's.
+test "a saved file is restored to an earlier build's raw file, which still opens" with scenarios {
+  with_tool(() => {
+    for (name, bytes) in saved { write_file(name, bytes) }
+    expect run_command("restore loops.mtz raw") == CommandResult {}
+    expect read_file_bytes("raw").map(raw => crc.crc32(0, raw)) == 0x1045_5551
+    expect run_command("check raw").stdout
+      == "raw trace, 40000 accesses, checksum ffc54a96fa5dabcd\n"
+  })
+}
