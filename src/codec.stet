@@ -81,10 +81,19 @@ fn Coder.encode_misses(edit self, records: [u8], edit codes: List<u8>) -> Size {
   @predictor.run_misses(edit @scratch, records, surprise => put_surprise(edit codes, 0, surprise))
 }
 
+// Takes in a block that was stored.
 fn Coder.learn(edit self, records: [u8]) {
+  claim @predictor == (old @predictor).after_records(records, records.size / record_size)
+
   var done: Size = 0
   loop {
-    done += @predictor.run_misses(edit @scratch, records[done * record_size..], _ => {})
+    invariant done * record_size <= records.size
+    invariant @predictor == (old @predictor).after_records(records, done)
+
+    rest = records[done * record_size..]
+    misses = @predictor.run_misses(edit @scratch, rest, _ => {})
+    proof predictor.carries_on(old @predictor, records, done, rest, misses)
+    done += misses
     if done >= records.size / record_size { break }
     _ = @predictor.encode(access.load(records, done))
     done += 1

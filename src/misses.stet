@@ -20,13 +20,30 @@ pub inline fn Predictor.run_misses(
   records: [u8],
   tell: fn(Surprise),
 ) -> Size {
+  claim result * record_size <= records.size
+  claim self == (old self).after_records(records, result)
+
   var count: Size = 0
-  for chunk in records.chunks(scratch.distances.size * record_size) {
+  loop {
+    invariant count * record_size <= records.size
+    invariant self == (old self).after_records(records, count)
+
+    chunk = records[count * record_size..].first_items(miss_chunk * record_size)
+    start: ProofOnly<Predictor> = proof_only(self)
     misses = @learn_addresses(chunk, edit scratch.distances)
-    @learn_instructions(chunk[..misses * record_size], (index, instruction) => tell(Surprise {
-      instruction,
-      address: :spelled(scratch.distances[index]),
-    }))
+    proof {
+      carries_on(old self, records, count, chunk, misses)
+      carries_on(old self, records, count, chunk[..misses * record_size], misses)
+    }
+
+    @learn_instructions(
+      chunk[..misses * record_size],
+      start,
+      (index, instruction) => tell(Surprise {
+        instruction,
+        address: :spelled(scratch.distances[index]),
+      }),
+    )
 
     count += misses
     if misses < scratch.distances.size { break }
@@ -38,13 +55,27 @@ pub inline fn Predictor.run_misses(
 // Returns how many misses the records begin with, and gives each one's distance.
 fn Predictor.learn_addresses(edit self, records: [u8], edit distances: [u64; miss_chunk]) -> Size {
   require records.size <= miss_chunk * record_size
+  claim (old self).are_misses(records, result), (old self).has_distances(records, result, distances)
+  claim self == mixed(old self, (old self).after_records(records, result))
 
+  spec start = self
   edit sites = @sites[..]
   edit patterns = @patterns[..]
   edit followers = @followers[..]
   count = records.size / record_size
   var previous = @previous.address, index: Size = 0
   while index < count {
+    invariant index <= count
+      and start.are_misses(records, index)
+      and start.has_distances(records, index, distances)
+
+    spec now = start.after_records(records, index)
+
+    invariant sites == now.sites[..]
+      and patterns == now.patterns[..]
+      and followers == now.followers[..]
+    invariant previous == now.previous.address
+
     if index + lookahead < count {
       later = access.load(records, index + lookahead).instruction
       followers.prefetch(follower_slot(later, sites[site_slot(later)]))
@@ -60,6 +91,7 @@ fn Predictor.learn_addresses(edit self, records: [u8], edit distances: [u64; mis
     edit follower = followers[follower_slot(instruction, site)]
     if distance == pattern.newer or distance == pattern.older or address == follower { break }
 
+    proof miss_teaches_addresses(now, access.load(records, index))
     pattern = Recent { newer: distance, older: pattern.newer }
     follower = address
     site.move_to(address, previous)
@@ -72,11 +104,26 @@ fn Predictor.learn_addresses(edit self, records: [u8], edit distances: [u64; mis
   index
 }
 
-inline fn Predictor.learn_instructions(edit self, misses: [u8], tell: fn(Size, InstructionClue)) {
+// `start` is the state from before `learn_addresses` took in these misses.
+inline fn Predictor.learn_instructions(
+  edit self,
+  misses: [u8],
+  start: ProofOnly<Predictor>,
+  tell: fn(Size, InstructionClue),
+) {
+  proved require start.are_misses(misses, misses.size / record_size), self == mixed(start, self)
+  claim self == mixed(start.after_records(misses, misses.size / record_size), old self)
+
   edit contexts = @contexts[..]
   edit all_successors = @successors[..]
   var recent = @recent_instructions, previous = @previous.instruction
   for index in 0..misses.size / record_size {
+    spec now = start.after_records(misses, index)
+
+    invariant contexts == now.contexts[..] and all_successors == now.successors[..]
+    invariant recent == now.recent_instructions and previous == now.previous.instruction
+
+    proof miss_teaches_instructions(now, access.load(misses, index))
     instruction = access.load(misses, index).instruction
     edit context = contexts[context_slot_of(recent)]
     if instruction == context.instruction {

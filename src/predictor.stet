@@ -20,7 +20,7 @@ import ./access { Access, record_size }
 import ./framing { Count }
 import ./trail { Trail }
 
-part laps, misses
+part laps, misses, proofs/misses
 
 const context_bits = 14
 const site_bits = 12
@@ -90,6 +90,8 @@ pub fn Predictor.new() -> Predictor {
 
 // Takes in the next access, and returns what the decoder has to be told, which is none for a hit.
 pub inline fn Predictor.encode(edit self, access: Access) -> Surprise? {
+  claim result == (old self).surprise_of(access), self == (old self).after_access(access)
+
   if access == @expected() {
     @note_hit(access)
     return none
@@ -143,6 +145,44 @@ pub fn stays_in_step(start: Predictor, access: Access) -> Bool {
   decoder.decode(encoder.encode(access)) == access and decoder == encoder
 }
 
+// What `encode` returns for this access.
+pub spec fn Predictor.surprise_of(self, access: Access) -> Surprise? {
+  opaque
+
+  if access == @expected() { return none }
+  Surprise { instruction: @instruction_clue(access.instruction), address: @address_clue(access) }
+}
+
+// The state in which `encode` leaves the predictor.
+pub spec fn Predictor.after_access(self, access: Access) -> Predictor {
+  opaque
+
+  var next = self
+  if @surprise_of(access) is some(surprise) {
+    next.note_surprise(access, surprise.address)
+  } else {
+    next.note_hit(access)
+  }
+
+  next
+}
+
+// The state once `encode` has taken the first `count` records, one at a time.
+pub spec fn Predictor.after_records(self, records: [u8], count: Int) -> Predictor {
+  require count * record_size <= records.size
+  decreases count
+
+  if count <= 0 { return self }
+  @after_records(records, count - 1).after_access(access.load(records, count - 1))
+}
+
+// What `encode` returns for the record at this index, if it has taken those before it.
+pub spec fn Predictor.surprise_at(self, records: [u8], index: Int) -> Surprise? {
+  require 0 <= index, (index + 1) * record_size <= records.size
+
+  @after_records(records, index).surprise_of(access.load(records, index))
+}
+
 inline fn Predictor.expected(self) -> Access {
   context = @contexts[@context_slot()]
   Access { instruction: context.instruction, address: @guess(context.instruction, context.source) }
@@ -182,6 +222,14 @@ inline fn successor_clue(successors: Recent<u32>, instruction: u32) -> Instructi
 // If several sources are right, this names the first. A list's strides repeat too, but it's the
 // table of followers that has room for it.
 inline fn Predictor.address_clue(self, access: Access) -> AddressClue {
+  claim never panics
+  claim terminates
+  claim match result {
+    :predicted(source) => @guess(access.instruction, source) == access.address
+    :spelled(distance) => distance == @distance_to(access)
+      and every source: Source { @guess(access.instruction, source) != access.address }
+  }
+
   for source in Source.all {
     if @guess(access.instruction, source) == access.address { return :predicted(source) }
   }
