@@ -24,6 +24,8 @@ pub inline fn load(records: [u8], index: Size) -> Access {
 // Writes the record at this index.
 pub inline fn Access.store(self, edit records: [u8], index: Size) {
   require (index + 1) * record_size <= records.size
+  claim load(records, index) == self
+  claim every other in 0..index { load(records, other) == load(old records, other) }
 
   at = index * record_size
   records.store_le32(at, @instruction)

@@ -138,7 +138,26 @@ fn Coder.decode_codes(edit self, codes: [u8], edit records: [u8]) fails Problem 
 }
 
 inline fn Coder.decode_hits(edit self, edit records: [u8], first: Size, end: Size) {
+  spec start = old @predictor
+  proved require first <= end <= max_count, end * record_size <= records.size
+  claim @predictor == start.after_hits(end - first)
+  claim every index in 0..first {
+    access.load(records, index) == access.load(old records, index)
+  }
+
+  claim every index in first..end { access.load(records, index) == start.hit_at(index - first) }
+
   _ = @predictor.run_hits(edit @scratch, first, end, (index, hit) => {
+    invariant first <= index <= end
+    invariant every earlier in 0..first {
+      access.load(records, earlier) == access.load(old records, earlier)
+    }
+
+    invariant every earlier in first..index {
+      access.load(records, earlier) == start.hit_at(earlier - first)
+    }
+
+    prove index < end, hit == start.hit_at(index - first)
     hit.store(edit records, index)
     true
   })

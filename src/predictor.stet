@@ -20,7 +20,7 @@ import ./access { Access, record_size }
 import ./framing { Count }
 import ./trail { Trail }
 
-part laps, misses, proofs/misses
+part laps, misses, proofs/laps, proofs/misses
 
 const context_bits = 14
 const site_bits = 12
