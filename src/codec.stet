@@ -26,6 +26,8 @@ import ./damage { Problem }
 import ./framing { Count, max_count }
 import ./predictor { AddressClue, InstructionClue, Predictor, Scratch, Source, Surprise }
 
+part proofs/codec
+
 const checksum_size = 4
 const long_run = 3
 const spelled_instruction = 3
@@ -164,6 +166,8 @@ inline fn Coder.decode_hits(edit self, edit records: [u8], first: Size, end: Siz
 }
 
 inline fn put_surprise(edit codes: List<u8>, hits: Size, surprise: Surprise) {
+  claim codes == old codes + surprise_code(hits, surprise)
+
   instruction_code = match surprise.instruction {
     :expected => 0
     :successor => 1
@@ -189,6 +193,16 @@ inline fn put_surprise(edit codes: List<u8>, hits: Size, surprise: Surprise) {
 
 // Reads what `put_surprise` wrote. Returns none if it's cut short, or isn't a valid code.
 inline fn read_surprise(codes: [u8], edit at: Size) -> (Count, Surprise)? {
+  claim every hits: Count, surprise: Surprise {
+    if appears_at(codes, surprise_code(hits, surprise), old at) {
+      result == (hits, surprise) and at == old at + surprise_code(hits, surprise).size
+    }
+  } by {
+    if appears_at(codes, surprise_code(hits, surprise), old at) {
+      code_reads_back(codes, old at, hits, surprise)
+    }
+  }
+
   tag = Int(try codes.get(at))
   at += 1
 

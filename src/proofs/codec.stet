@@ -1,0 +1,89 @@
+// Why decoding a block's payload gives back its records.
+
+part of codec
+
+// ## The code of one surprise
+
+spec fn instruction_tag(clue: InstructionClue) -> Int {
+  match clue {
+    :expected => 0
+    :successor => 1
+    :older_successor => 2
+    :spelled(_) => 3
+  }
+}
+
+spec fn address_tag(clue: AddressClue) -> Int {
+  match clue {
+    :predicted(source) => Int(source)
+    :spelled(distance) => 7 + spelled_size(zigzag(distance))
+  }
+}
+
+spec fn run_bytes(hits: Int) -> [u8] {
+  if hits >= 3 { leb128.encoding(hits - 3) } else { [] }
+}
+
+spec fn instruction_bytes(clue: InstructionClue) -> [u8] {
+  :spelled(word) = clue else return []
+  word.le_bytes()
+}
+
+spec fn address_bytes(clue: AddressClue) -> [u8] {
+  :spelled(distance) = clue else return []
+  zigzag(distance).le_bytes()[..spelled_size(zigzag(distance))]
+}
+
+spec fn surprise_code(hits: Int, surprise: Surprise) -> [u8] {
+  opaque
+
+  require hits >= 0
+  claim result.size > 0
+
+  tag = instruction_tag(surprise.instruction)
+    + 4 * address_tag(surprise.address)
+    + 64 * min(hits, 3)
+  [u8(tag)]
+    + run_bytes(hits)
+    + instruction_bytes(surprise.instruction)
+    + address_bytes(surprise.address)
+}
+
+proof fn distance_reads_back(bytes: [u8], distance: u64) {
+  require bytes == address_bytes(:spelled(distance))
+  claim from_zigzag(bytes.load_le64_padded()) == distance
+
+  spec code = zigzag(distance)
+  prove bytes.load_le64_padded() == code by { cases spelled_size(code) }
+}
+
+// What `read_surprise` finds in each part of a surprise's code.
+proof fn code_reads_back(codes: [u8], at: Int, hits: Count, surprise: Surprise) {
+  require appears_at(codes, surprise_code(hits, surprise), at)
+
+  spec instruction_at = at + 1 + run_bytes(hits).size
+  spec address_at = instruction_at + instruction_bytes(surprise.instruction).size
+  spec end = address_at + address_bytes(surprise.address).size
+  claim end == at + surprise_code(hits, surprise).size
+  claim codes[at] / 64 == min(hits, 3)
+  claim codes[at] % 4 == instruction_tag(surprise.instruction)
+  claim codes[at] / 4 % 16 == address_tag(surprise.address)
+  claim if hits >= 3 {
+    leb128.end(codes[at + 1..], 0) == run_bytes(hits).size
+      and leb128.first(codes[at + 1..]) == hits - 3
+  }
+
+  claim if surprise.instruction is :spelled(word) { codes.le32(instruction_at) == word }
+  claim if surprise.address is :spelled(distance) {
+    from_zigzag(codes[address_at..end].load_le64_padded()) == distance
+  }
+
+  unfold surprise_code(hits, surprise)
+  prove codes[at + 1..instruction_at] == run_bytes(hits)
+  prove codes[instruction_at..address_at] == instruction_bytes(surprise.instruction)
+  prove codes[address_at..end] == address_bytes(surprise.address)
+  if hits >= 3 { leb128.reads_back(codes[at + 1..], u64(hits - 3)) }
+  if surprise.address is :spelled(distance) {
+    distance_reads_back(codes[address_at..end], distance)
+  }
+}
