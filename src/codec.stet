@@ -50,25 +50,45 @@ pub fn Coder.encode(edit self, records: [u8], edit payload: List<u8>) {
   // No block grows by more than its checksum.
   claim payload.size <= records.size + 4
 
+  // The payload and the predictor are what taking one access at a time would make them.
+  spec start = old @predictor
+  claim payload.le32(0) == crc.crc32c(0, records),
+    payload[checksum_size..] == body_for(start, records)
+  claim @predictor == start.after_records(records, records.size / record_size)
+
   payload.clear()
   payload.put_le32(crc.crc32c(0, records))
 
   count = records.size / record_size
   var done: Size = 0, misses: Size = 0
+  spec checksum = payload
   loop {
+    invariant done <= count, @predictor == start.after_records(records, done)
+    invariant payload == checksum + codes_for(start, records, done)
+    invariant trailing_hits(start, records, done) == 0
+
     end = @predictor.run_hits(
       edit @scratch,
       done,
       count,
       (index, hit) => access.load(records, index) == hit,
     )
+    proof hits_add_no_codes(start, records, done, end)
     if end >= count { break }
+
+    proof predictor.hit_is_no_surprise(
+      start.after_records(records, done),
+      end - done,
+      access.load(records, end),
+    )
     surprise = @predictor.encode_surprise(access.load(records, end))
     put_surprise(edit payload, end - done, surprise)
     misses = if end == done and surprise.address is :spelled(_) { misses + 1 } else { 0 }
     done = end + 1
     if misses >= misses_before_run {
-      done += @encode_misses(records[done * record_size..], edit payload)
+      run = @encode_misses(records[done * record_size..], edit payload)
+      proof codes_carry_on(start, records, done, run)
+      done += run
       misses = 0
     }
   }
@@ -80,7 +100,18 @@ pub fn Coder.encode(edit self, records: [u8], edit payload: List<u8>) {
 }
 
 fn Coder.encode_misses(edit self, records: [u8], edit codes: List<u8>) -> Size {
-  @predictor.run_misses(edit @scratch, records, surprise => put_surprise(edit codes, 0, surprise))
+  spec start = old @predictor
+  claim result * record_size <= records.size, @predictor == start.after_records(records, result)
+  claim codes == old codes + codes_for(start, records, result)
+  claim trailing_hits(start, records, result) == 0
+
+  @predictor.run_misses(edit @scratch, records, (_index, surprise) => {
+    invariant 0 <= _index * record_size <= records.size, trailing_hits(start, records, _index) == 0
+    invariant codes == old codes + codes_for(start, records, _index)
+
+    prove start.surprise_at(records, _index) == surprise
+    put_surprise(edit codes, 0, surprise)
+  })
 }
 
 // Takes in a block that was stored.
@@ -93,7 +124,7 @@ fn Coder.learn(edit self, records: [u8]) {
     invariant @predictor == (old @predictor).after_records(records, done)
 
     rest = records[done * record_size..]
-    misses = @predictor.run_misses(edit @scratch, rest, _ => {})
+    misses = @predictor.run_misses(edit @scratch, rest, (_, _) => {})
     proof predictor.carries_on(old @predictor, records, done, rest, misses)
     done += misses
     if done >= records.size / record_size { break }

@@ -13,12 +13,12 @@ const lookahead = 32
 const miss_chunk = 2048
 
 // Takes in misses from the start of the records, up to the first access that isn't one, and tells
-// of each one's surprise. Returns how many there were.
+// of each one's index and surprise. Returns how many there were.
 pub inline fn Predictor.run_misses(
   edit self,
   edit scratch: Scratch,
   records: [u8],
-  tell: fn(Surprise),
+  tell: fn(Int, Surprise),
 ) -> Size {
   claim result * record_size <= records.size
   claim self == (old self).after_records(records, result)
@@ -39,7 +39,7 @@ pub inline fn Predictor.run_misses(
     @learn_instructions(
       chunk[..misses * record_size],
       start,
-      (index, instruction) => tell(Surprise {
+      (index, instruction) => tell(count + index, Surprise {
         instruction,
         address: :spelled(scratch.distances[index]),
       }),

@@ -102,6 +102,9 @@ pub inline fn Predictor.encode(edit self, access: Access) -> Surprise? {
 
 // Like `encode`, for an access that's known not to be a hit.
 pub inline fn Predictor.encode_surprise(edit self, access: Access) -> Surprise {
+  proved require @surprise_of(access) is not none
+  claim result == (old self).surprise_of(access), self == (old self).after_access(access)
+
   surprise = Surprise {
     instruction: @instruction_clue(access.instruction),
     address: @address_clue(access),

@@ -87,3 +87,72 @@ proof fn code_reads_back(codes: [u8], at: Int, hits: Count, surprise: Surprise) 
     distance_reads_back(codes[address_at..end], distance)
   }
 }
+
+// ## The codes of a block, one access at a time
+
+// How many of the first `count` records are hits that come after the last surprise among them.
+spec fn trailing_hits(start: Predictor, records: [u8], count: Int) -> Int {
+  require count * record_size <= records.size
+  decreases count
+  claim 0 <= result <= max(count, 0)
+
+  if count <= 0 or start.surprise_at(records, count - 1) is not none { return 0 }
+  trailing_hits(start, records, count - 1) + 1
+}
+
+// The codes of the first `count` records.
+spec fn codes_for(start: Predictor, records: [u8], count: Int) -> [u8] {
+  require count * record_size <= records.size
+  decreases count
+
+  if count <= 0 { return [] }
+  earlier = codes_for(start, records, count - 1)
+  surprise = start.surprise_at(records, count - 1) else return earlier
+  earlier + surprise_code(trailing_hits(start, records, count - 1), surprise)
+}
+
+// What follows the checksum in the payload of these records.
+spec fn body_for(start: Predictor, records: [u8]) -> [u8] {
+  codes = codes_for(start, records, records.size / record_size)
+  if codes.size < records.size { codes } else { records }
+}
+
+proof fn hits_add_no_codes(start: Predictor, records: [u8], first: Int, end: Int) {
+  require 0 <= first <= end, end * record_size <= records.size
+
+  spec before = start.after_records(records, first)
+
+  require every index in first..end { access.load(records, index) == before.hit_at(index - first) }
+  decreases end
+
+  claim start.after_records(records, end) == before.after_hits(end - first)
+  claim codes_for(start, records, end) == codes_for(start, records, first)
+  claim trailing_hits(start, records, end) == trailing_hits(start, records, first) + end - first
+
+  if first < end {
+    hits_add_no_codes(start, records, first, end - 1)
+    predictor.hit_is_no_surprise(before, end - 1 - first, access.load(records, end - 1))
+  }
+}
+
+// After a surprise, the codes go on as they would in a new block.
+proof fn codes_carry_on(start: Predictor, records: [u8], first: Int, count: Int) {
+  require first >= 0, count >= 0, (first + count) * record_size <= records.size
+  require trailing_hits(start, records, first) == 0
+
+  spec before = start.after_records(records, first)
+  spec rest = records[first * record_size..]
+
+  decreases count
+
+  claim start.after_records(records, first + count) == before.after_records(rest, count)
+  claim codes_for(start, records, first + count)
+    == codes_for(start, records, first) + codes_for(before, rest, count)
+  claim trailing_hits(start, records, first + count) == trailing_hits(before, rest, count)
+
+  if count > 0 {
+    codes_carry_on(start, records, first, count - 1)
+    predictor.carries_on(start, records, first, rest, count)
+    prove start.surprise_at(records, first + count - 1) == before.surprise_at(rest, count - 1)
+  }
+}

@@ -21,6 +21,15 @@ pub spec fn Predictor.after_hits(self, count: Int) -> Predictor {
 // The access that's expected after this many hits.
 pub spec fn Predictor.hit_at(self, count: Int) -> Access { @after_hits(count).expected() }
 
+// Hits are the accesses for which `encode` returns none.
+pub proof fn hit_is_no_surprise(start: Predictor, count: Int, next: Access) {
+  require count >= 0
+
+  spec now = start.after_hits(count)
+  claim (now.surprise_of(next) is none) == (next == start.hit_at(count))
+  claim if next == start.hit_at(count) { now.after_access(next) == start.after_hits(count + 1) }
+}
+
 proof fn hits_carry_on(start: Predictor, first: Int) {
   require first >= 0
   claim every count: Count {
