@@ -32,6 +32,23 @@ pub inline fn Access.store(self, edit records: [u8], index: Size) {
   records.store_le64(at + 4, @address)
 }
 
+// No byte of a record is left out of its access.
+pub proof fn accesses_fix_bytes(one: [u8], other: [u8]) {
+  require one.size == other.size, one.size % record_size == 0
+  require every index in 0..one.size / record_size { load(one, index) == load(other, index) }
+  claim one == other
+
+  prove every at in 0..one.size { one[at] == other[at] } by {
+    same_record(one, other, at / record_size)
+  }
+}
+
+proof fn same_record(one: [u8], other: [u8], index: Size) {
+  require (index + 1) * record_size <= min(one.size, other.size),
+    load(one, index) == load(other, index)
+  claim every at in index * record_size..(index + 1) * record_size { one[at] == other[at] }
+}
+
 test "a record, worked by hand" {
   var records = [u8(0); 2 * record_size]
   access = Access { instruction: 0x0403_0201, address: 0x0c0b_0a09_0807_0605 }

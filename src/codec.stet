@@ -52,8 +52,7 @@ pub fn Coder.encode(edit self, records: [u8], edit payload: List<u8>) {
 
   // The payload and the predictor are what taking one access at a time would make them.
   spec start = old @predictor
-  claim payload.le32(0) == crc.crc32c(0, records),
-    payload[checksum_size..] == body_for(start, records)
+  claim is_payload_for(payload, start, records)
   claim @predictor == start.after_records(records, records.size / record_size)
 
   payload.clear()
@@ -140,6 +139,17 @@ pub fn Coder.decode(edit self, payload: [u8], edit records: [u8]) fails Problem 
   // Records are only returned if they match the checksum that came with them.
   claim if succeeds { payload.le32(0) == crc.crc32c(0, records) }
 
+  // The payload that `encode` made from the same state is restored, and leaves the state that it
+  // did.
+  spec start = old @predictor
+  claim every original: List<u8> {
+    if original.size == records.size and is_payload_for(payload, start, original) {
+      succeeds
+        and records == original
+        and @predictor == start.after_records(original, original.size / record_size)
+    }
+  }
+
   checksum = payload.le32(0) else fail :bad_codes
   body = payload[checksum_size..]
   if body.size == records.size {
@@ -147,6 +157,13 @@ pub fn Coder.decode(edit self, payload: [u8], edit records: [u8]) fails Problem 
     @learn(body)
   } else {
     @decode_codes(body, edit records)
+    prove every original: List<u8> {
+      if are_codes_for(body, start, original, records.size) { records == original }
+    } by {
+      if are_codes_for(body, start, original, records.size) {
+        access.accesses_fix_bytes(records, original)
+      }
+    }
   }
 
   // The payload's own checksum can't tell whether this side's predictor is in step.
@@ -155,10 +172,24 @@ pub fn Coder.decode(edit self, payload: [u8], edit records: [u8]) fails Problem 
 
 fn Coder.decode_codes(edit self, codes: [u8], edit records: [u8]) fails Problem {
   require records.size <= max_count * record_size
+  spec start = old @predictor
+  claim every original: List<u8> {
+    if are_codes_for(codes, start, original, records.size) {
+      succeeds and is_restored(start, original, @predictor, records, records.size / record_size)
+    }
+  }
 
   count = records.size / record_size
   var at: Size = 0, done = 0
   while at < codes.size {
+    invariant 0 <= done <= count
+    invariant every original: List<u8> {
+      if are_codes_for(codes, start, original, records.size) {
+        is_between_codes(start, original, done, at)
+          and is_restored(start, original, @predictor, records, done)
+      }
+    }
+
     (hits, surprise) = read_surprise(codes, edit at) else fail :bad_codes
     if hits >= count - done { fail :bad_codes }
 
@@ -194,6 +225,24 @@ inline fn Coder.decode_hits(edit self, edit records: [u8], first: Size, end: Siz
     hit.store(edit records, index)
     true
   })
+}
+
+// If the two sides' predictors are the same, then decoding a block's payload gives back its
+// records, and they're the same again. Nothing calls this. It's here for its claim.
+pub fn block_comes_back(
+  take encoder: Coder,
+  take decoder: Coder,
+  records: [u8],
+  take buffer: List<u8>,
+) -> Bool {
+  require records.size % record_size == 0, records.size <= max_count * record_size
+  require buffer.size == records.size, encoder.predictor == decoder.predictor
+  claim succeeds and result
+
+  var sender = encoder, receiver = decoder, payload = List<u8>(), restored = buffer
+  sender.encode(records, edit payload)
+  receiver.decode(payload, edit restored)
+  restored == records and receiver.predictor == sender.predictor
 }
 
 inline fn put_surprise(edit codes: List<u8>, hits: Size, surprise: Surprise) {

@@ -116,6 +116,12 @@ pub inline fn Predictor.encode_surprise(edit self, access: Access) -> Surprise {
 
 // Takes in what `encode` returned, and returns the access that it was given.
 pub inline fn Predictor.decode(edit self, told: Surprise?) -> Access {
+  claim every given: Access {
+    if told == (old self).surprise_of(given) {
+      result == given and self == (old self).after_access(given)
+    }
+  }
+
   surprise = told else {
     hit = @expected()
     @note_hit(hit)

@@ -111,10 +111,11 @@ spec fn codes_for(start: Predictor, records: [u8], count: Int) -> [u8] {
   earlier + surprise_code(trailing_hits(start, records, count - 1), surprise)
 }
 
-// What follows the checksum in the payload of these records.
-spec fn body_for(start: Predictor, records: [u8]) -> [u8] {
+// Whether this is the payload of a block that has these records.
+pub spec fn is_payload_for(payload: [u8], start: Predictor, records: [u8]) -> Bool {
   codes = codes_for(start, records, records.size / record_size)
-  if codes.size < records.size { codes } else { records }
+  payload.le32(0) == crc.crc32c(0, records)
+    and payload[checksum_size..] == if codes.size < records.size { codes } else { records }
 }
 
 proof fn hits_add_no_codes(start: Predictor, records: [u8], first: Int, end: Int) {
@@ -154,5 +155,97 @@ proof fn codes_carry_on(start: Predictor, records: [u8], first: Int, count: Int)
     codes_carry_on(start, records, first, count - 1)
     predictor.carries_on(start, records, first, rest, count)
     prove start.surprise_at(records, first + count - 1) == before.surprise_at(rest, count - 1)
+  }
+}
+
+// ## Decoding them
+
+// The index of the first surprise from `first` on, or else the number of records.
+spec fn next_surprise(start: Predictor, records: [u8], first: Int) -> Int {
+  require 0 <= first <= records.size / record_size
+  decreases records.size - first
+  claim first <= result <= records.size / record_size
+  claim every index in first..result { start.surprise_at(records, index) is none }
+  claim result == records.size / record_size or start.surprise_at(records, result) is not none
+
+  if first == records.size / record_size or start.surprise_at(records, first) is not none {
+    return first
+  }
+
+  next_surprise(start, records, first + 1)
+}
+
+proof fn no_surprises_are_hits(start: Predictor, records: [u8], first: Int, end: Int) {
+  require 0 <= first <= end, end * record_size <= records.size
+  require every index in first..end { start.surprise_at(records, index) is none }
+
+  spec before = start.after_records(records, first)
+
+  decreases end
+
+  claim every index in first..end { access.load(records, index) == before.hit_at(index - first) }
+
+  if first < end {
+    no_surprises_are_hits(start, records, first, end - 1)
+    hits_add_no_codes(start, records, first, end - 1)
+    predictor.hit_is_no_surprise(before, end - 1 - first, access.load(records, end - 1))
+  }
+}
+
+proof fn codes_only_grow(start: Predictor, records: [u8], first: Int, end: Int) {
+  require 0 <= first <= end, end * record_size <= records.size
+  decreases end
+  claim codes_for(start, records, first).is_prefix_of(codes_for(start, records, end))
+
+  if first < end { codes_only_grow(start, records, first, end - 1) }
+}
+
+// Whether these are the codes of `original`, for a block of this size.
+spec fn are_codes_for(codes: [u8], start: Predictor, original: [u8], size: Int) -> Bool {
+  original.size == size and codes == codes_for(start, original, size / record_size)
+}
+
+// Whether the first `count` records are the original ones, and the predictor has taken them in.
+spec fn is_restored(
+  start: Predictor,
+  original: [u8],
+  now: Predictor,
+  records: [u8],
+  count: Int,
+) -> Bool {
+  count * record_size <= min(original.size, records.size)
+    and now == start.after_records(original, count)
+    and every index in 0..count { access.load(records, index) == access.load(original, index) }
+}
+
+// Whether the codes before `at` are those of the first `done` records, which end with a surprise.
+spec fn is_between_codes(start: Predictor, original: [u8], done: Int, at: Int) -> Bool {
+  0 <= done * record_size <= original.size
+    and trailing_hits(start, original, done) == 0
+    and at == codes_for(start, original, done).size
+}
+
+// Between two codes, what comes next is some hits, and then the next code's surprise or the end.
+proof fn finds_next_code(codes: [u8], start: Predictor, original: [u8], done: Int, at: Int) {
+  require are_codes_for(codes, start, original, original.size),
+    is_between_codes(start, original, done, at)
+
+  spec before = start.after_records(original, done)
+  spec end = next_surprise(start, original, done)
+  about are_codes_for(codes, start, original, original.size),
+    is_between_codes(start, original, done, at)
+  claim every index in done..end { access.load(original, index) == before.hit_at(index - done) }
+  claim start.after_records(original, end) == before.after_hits(end - done)
+  claim (at < codes.size) == (end < original.size / record_size)
+  claim if at < codes.size {
+    start.surprise_at(original, end) is some(surprise)
+      and appears_at(codes, surprise_code(end - done, surprise), at)
+      and is_between_codes(start, original, end + 1, at + surprise_code(end - done, surprise).size)
+  }
+
+  no_surprises_are_hits(start, original, done, end)
+  hits_add_no_codes(start, original, done, end)
+  if end < original.size / record_size {
+    codes_only_grow(start, original, end + 1, original.size / record_size)
   }
 }
