@@ -6,15 +6,10 @@
 
 import io
 import tasks
+import ./batch { Batch }
 import ./damage { Damaged }
-import ./framing { Header }
 
 const batches_per_belt = 3
-
-// The first `size` bytes are a part of a file. A reader sends whole blocks, and lists their
-// headers, which it has verified. A sender makes `bytes` as long as it needs, and it then stays
-// that long.
-pub data Batch { bytes: List<u8> = [], size: Size = 0, headers: List<Header> = [] }
 
 pub type Belt = incoming | outgoing
 
@@ -26,7 +21,7 @@ type Arrival = batch(Batch) | ending(Ending)
 
 type BeltState {
   arrivals: Deque<Arrival> = Deque(),
-  spare: List<Batch> = List.filled(batches_per_belt, Batch {}),
+  spare: List<Batch> = List.filled(batches_per_belt, Batch.new()),
 }
 
 pub type Belts { incoming: BeltState = BeltState {}, outgoing: BeltState = BeltState {} }
@@ -84,13 +79,14 @@ pub fn feed(belt: Belt, work: fn() fails Damaged | io.Error | Interrupted) {
 
 // Waits for an empty batch.
 pub fn next_empty(belt: Belt) -> Batch {
+  claim if succeeds { result.size == 0 }
+
   stop_if_interrupted()
   :ok(batch) = take given_back.derive(Int(belt)).wait_for_item(() => Conveyor.next_spare(belt))
     else fail Interrupted {}
 
   var empty = batch
-  empty.size = 0
-  empty.headers.clear()
+  empty.clear()
   empty
 }
 

@@ -27,6 +27,12 @@ pub const max_count = 1 << 14
 
 pub type Count = Int where 0 <= it <= max_count
 
+// The records of a block that isn't the end.
+pub data Records { bytes: [u8] }
+  where 0 < bytes.size <= max_count * record_size and bytes.size % record_size == 0
+
+pub fn Records.count(self) -> Count { @bytes.size / record_size }
+
 pub table Format | signature: Str {
   raw            | "MTRACE1R"
   compressed     | "MTRACE1C"
@@ -49,7 +55,13 @@ fn Format.allows(self, count: Count, payload_size: u32) -> Bool {
   }
 }
 
-pub type Header { pub readonly count: Count, pub readonly payload_size: u32, payload_checksum: u32 }
+pub type Header {
+  pub readonly format: Format,
+  pub readonly count: Count,
+  pub readonly payload_size: u32,
+  payload_checksum: u32,
+}
+  claim @format.allows(@count, @payload_size)
 
 pub fn Header.is_end(self) -> Bool { @count == 0 }
 
@@ -89,7 +101,7 @@ pub fn Chain.open(edit self, header: [u8]) -> Header fails Problem {
   count = Count.of(header.load_le32(0)) else fail :impossible_header
   payload_size = header.load_le32(4)
   if not @format.allows(count, payload_size) { fail :impossible_header }
-  Header { count, payload_size, payload_checksum: header.load_le32(8) }
+  Header { format: @format, count, payload_size, payload_checksum: header.load_le32(8) }
 }
 
 // The reader accepts a block as it was written, and refuses it if one byte of its payload changes.

@@ -8,7 +8,7 @@ import sockets
 import ./access { record_size }
 import ./conveyor { Belts, Conveyor, Interrupted, stop_if_interrupted }
 import ./damage { Damaged }
-import ./framing { Format, max_count }
+import ./framing { Format, Records, max_count }
 import ./reading { Input }
 import ./pipes
 import ./processor { Processor, Workload }
@@ -46,7 +46,7 @@ fn send_generated(options: Generate) {
     for done in 0..options.accesses by max_count {
       size = min(options.accesses - done, max_count) * record_size
       processor.fill(edit records[..size])
-      output.add_block(records[..size])
+      output.add_block(Records { bytes: records[..size] })
     }
   })
 }
@@ -66,7 +66,7 @@ fn convert(input: cli.FileOrDash, output: cli.FileOrDash, format: Format) {
 
   cores.each(3, stage => match stage {
     0 => writing.save(output.path())
-    1 => send_converted(trace.format, format, is_printed: output.path() is none)
+    1 => send_converted(format, is_printed: output.path() is none)
     else => send_input(input, trace)
   })
 }
@@ -78,8 +78,8 @@ fn send_input(input: cli.FileOrDash, trace: Input) {
   )
 }
 
-fn send_converted(from: Format, to: Format, is_printed: Bool) {
-  var reader = Reader.new(from)
+fn send_converted(to: Format, is_printed: Bool) {
+  var reader = Reader.new()
   writing.send_trace(to, (edit output) => conveyor.each_batch(:incoming, batch => {
     reader.each_block(batch, records => output.add_block(records))
 
@@ -97,11 +97,11 @@ fn check(input: cli.FileOrDash) {
 }
 
 fn print_summary(format: Format) {
-  var count = 0, checksum = u64(0), reader = Reader.new(format)
+  var count = 0, checksum = u64(0), reader = Reader.new()
   conveyor.each_batch(:incoming, batch => reader.each_block(batch, records => {
     stop_if_interrupted()
-    count += records.size / record_size
-    checksum = crc.crc64(checksum, records)
+    count += records.count()
+    checksum = crc.crc64(checksum, records.bytes)
   }))
 
   io.write_stdout("{format} trace, {count} accesses, checksum {checksum.hex(16)}\n")

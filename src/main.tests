@@ -10,7 +10,10 @@ fn with_tool(scene: fn()) { scenarios.run(main, autostart: false, scene) }
 fn file_of(format: Format, blocks: [[u8]]) -> List<u8> {
   var file = List<u8>()
   var writer = trace_file.Writer.start(format, piece => file.extend(piece))
-  for records in blocks { writer.add_block(records, piece => file.extend(piece)) }
+  for bytes in blocks {
+    writer.add_block(Records { bytes }, piece => file.extend(piece))
+  }
+
   writer.finish(piece => file.extend(piece))
   file
 }

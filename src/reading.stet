@@ -1,7 +1,8 @@
 // Reads a trace file into batches of whole blocks, and verifies all of it but their payloads.
 
 import io
-import ./conveyor { Batch }
+import ./batch { Batch }
+import ./conveyor
 import ./damage { Damaged, Problem }
 import ./framing { Chain, Format, header_size, signature_size }
 
@@ -121,8 +122,8 @@ fn Splitter.fill(edit self, source: Source, edit batch: Batch) {
     // The blocks of a trace are usually alike, so a read of this size usually ends at a header.
     block_size = if filled < header_size { 0 } else { @size_of_next(batch.bytes[..header_size]) }
     wanted = max(blocks_per_read * block_size + header_size, least_read)
-    batch.bytes.grow_to(wanted, 0)
-    more = @cursor.read(source, edit batch.bytes[filled..wanted])
+    batch.grow_to(wanted)
+    more = @cursor.read(source, edit batch.room(filled, wanted))
     if more == 0 { fail Problem.truncated }
 
     filled += more
@@ -145,8 +146,7 @@ fn Splitter.take_blocks(edit self, edit batch: Batch, filled: Size) {
     header = chain.open(batch.bytes[batch.size..][..header_size]) catch _ { return }
     if header.block_size() > filled - batch.size { return }
 
-    batch.headers.push(header)
-    batch.size += header.block_size()
+    batch.add_block(header)
     @offset += header.block_size()
     @chain = chain
     @has_ended = header.is_end()

@@ -2,31 +2,25 @@
 // time, so that memory doesn't grow with the trace.
 
 import ./access { record_size }
+import ./batch { Batch }
 import ./codec { Coder }
-import ./conveyor { Batch }
 import ./damage { Damaged, Problem }
-import ./framing { Chain, Count, Format, Header, header_size, max_count, signature_size }
+import ./framing { Chain, Format, Header, Records, header_size, max_count, signature_size }
 
-// What a compressed trace needs on either side: the coder, and room for a block.
-type Compression { coder: Coder, buffer: List<u8> }
+// What it takes to restore a compressed trace: the coder, and room for a block.
+type Decoding { coder: Coder, buffer: Box<[u8; max_count * record_size]> }
 
-fn compression_for(format: Format) -> Compression? {
-  match format {
-    :raw => none
-    :compressed => Compression {
-      coder: Coder.new(),
-      buffer: List.filled(max_count * record_size, u8(0)),
-    }
-  }
+fn Decoding.new() -> Decoding {
+  Decoding { coder: Coder.new(), buffer: Box.of([u8(0); max_count * record_size]) }
 }
 
 // `offset` is where in the file the next block begins.
-pub type Reader { compression: Compression?, offset: Int = signature_size }
+pub type Reader { decoding: Decoding? = none, offset: Int = signature_size }
 
-pub fn Reader.new(format: Format) -> Reader { Reader { compression: compression_for(format) } }
+pub fn Reader.new() -> Reader { Reader {} }
 
 // Passes on the records of each block in the file's next batch, once the block has been verified.
-pub fn Reader.each_block<E>(edit self, batch: Batch, visit: fn([u8]) fails E) {
+pub fn Reader.each_block<E>(edit self, batch: Batch, visit: fn(Records) fails E) {
   var at = 0
   for header in batch.headers {
     payload = batch.bytes[at + header_size..at + header.block_size()]
@@ -39,44 +33,49 @@ pub fn Reader.each_block<E>(edit self, batch: Batch, visit: fn([u8]) fails E) {
   }
 }
 
-fn Reader.read_block<E>(edit self, header: Header, payload: [u8], visit: fn([u8]) fails E) {
+fn Reader.read_block<E>(edit self, header: Header, payload: [u8], visit: fn(Records) fails E) {
   header.verify(payload)
   if header.is_end() { return }
 
-  if edit @compression is some(compression) {
-    edit records = compression.buffer[..header.count * record_size]
-    compression.coder.decode(payload, edit records)
-    visit(records)
-  } else {
-    visit(payload)
+  match header.format {
+    :raw => visit(Records { bytes: payload })
+    :compressed => {
+      if @decoding is none { @decoding = Decoding.new() }
+      edit decoding = @decoding else never
+      edit records = decoding.buffer[..header.count * record_size]
+      decoding.coder.decode(payload, edit records)
+      visit(Records { bytes: records })
+    }
   }
 }
 
+// What it takes to compress a trace: the coder, and the latest block's payload.
+type Encoding { coder: Coder, payload: List<u8> = [] }
+
 // Each of a Writer's calls passes the file's next pieces to `add`.
-pub type Writer { chain: Chain, compression: Compression? }
+pub type Writer { chain: Chain, encoding: Encoding? }
 
 pub fn Writer.start<E>(format: Format, add: fn([u8]) fails E) -> Writer {
   add(format.signature)
-  Writer { chain: Chain.new(format), compression: compression_for(format) }
-}
-
-pub fn Writer.add_block<E>(edit self, records: [u8], add: fn([u8]) fails E) {
-  payload = if edit @compression is some(compression) {
-    compression.coder.encode(records, edit compression.buffer)
-    compression.buffer[..]
-  } else {
-    records
+  encoding: Encoding? = match format {
+    :raw => none
+    :compressed => Encoding { coder: Coder.new() }
   }
 
-  add(@chain.seal(count_of(records), payload))
+  Writer { chain: Chain.new(format), encoding }
+}
+
+pub fn Writer.add_block<E>(edit self, records: Records, add: fn([u8]) fails E) {
+  payload = if edit @encoding is some(encoding) {
+    encoding.coder.encode(records.bytes, edit encoding.payload)
+    encoding.payload[..]
+  } else {
+    records.bytes
+  }
+
+  add(@chain.seal(records.count(), payload))
   add(payload)
 }
 
 // Marks the end. Until then, no reader will take the output for a whole trace.
 pub fn Writer.finish<E>(edit self, add: fn([u8]) fails E) { add(@chain.seal(0, [])) }
-
-fn count_of(records: [u8]) -> Count {
-  require records.size > 0, records.size % record_size == 0
-
-  records.size / record_size
-}

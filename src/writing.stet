@@ -3,9 +3,10 @@
 import file_changes
 import io
 import tasks
-import ./conveyor { Batch, Interrupted }
+import ./batch { Batch }
+import ./conveyor { Interrupted }
 import ./damage { Damaged }
-import ./framing { Format }
+import ./framing { Format, Records }
 import ./pipes
 import ./trace_file { Writer }
 
@@ -24,11 +25,7 @@ fn Gatherer.add(edit self, piece: [u8]) {
   var rest = piece
   while not rest.is_empty() {
     var batch = @batch.take() else conveyor.next_empty(:outgoing)
-    size = min(rest.size, batch_size - batch.size)
-    batch.bytes.reserve(batch_size - batch.bytes.size)
-    batch.bytes.grow_to(batch.size + size, 0)
-    batch.bytes[batch.size..][..size].copy_from(rest[..size])
-    batch.size += size
+    size = batch.add(rest, batch_size)
     rest = rest[size..]
     if batch.size == batch_size { conveyor.send(:outgoing, batch) } else { @batch = batch }
   }
@@ -40,7 +37,7 @@ fn Gatherer.flush(edit self) {
 
 pub type Output { writer: Writer, gatherer: Gatherer }
 
-pub fn Output.add_block(edit self, records: [u8]) {
+pub fn Output.add_block(edit self, records: Records) {
   conveyor.stop_if_interrupted()
   @writer.add_block(records, piece => @gatherer.add(piece))
 }
