@@ -104,6 +104,15 @@ pub fn Chain.open(edit self, header: [u8]) -> Header fails Problem {
   Header { format: @format, count, payload_size, payload_checksum: header.load_le32(8) }
 }
 
+// The header of the block that these bytes begin with, if it's sound and all of the block is there.
+pub spec fn Chain.whole_block(self, bytes: [u8]) -> Header? {
+  if bytes.size < header_size { return none }
+
+  var chain = self
+  header = chain.open(bytes[..header_size]) catch _ { return none }
+  if header.block_size() <= bytes.size { header } else { none }
+}
+
 // The reader accepts a block as it was written, and refuses it if one byte of its payload changes.
 // Nothing calls this. It's here for its claim.
 pub fn notices_change(start: Chain, count: Count, payload: [u8], at: Size, byte: u8) -> Bool {

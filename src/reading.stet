@@ -1,10 +1,13 @@
 // Reads a trace file into batches of whole blocks, and verifies all of it but their payloads.
 
+must only panic explicitly
+
 import io
 import ./batch { Batch }
 import ./conveyor
 import ./damage { Damaged, Problem }
 import ./framing { Chain, Format, header_size, signature_size }
+import ./trace_file { Offset, offset_after }
 
 // Each hand-over may have to wake a thread, so a batch is more than one block.
 const blocks_per_read = 2
@@ -14,13 +17,13 @@ const least_read = 1 << 14
 
 // A file that grows while it's being read ends at the size that it had when it was opened.
 type Source =
-  | file(io.File, size: Size)
+  | file(io.File, size: Int)
   | stream(io.File)  // a named pipe or a device
   | standard_input
 
 // `fetched` counts the bytes that have come from the source. `ahead` has those that are yet to be
 // used.
-data Cursor { fetched: Int = 0, ahead: List<u8> = [] }
+data Cursor { fetched: Offset = 0, ahead: List<u8> = [] }
 
 pub type Input { source: Source, pub readonly format: Format, start: Cursor }
 
@@ -50,10 +53,13 @@ fn open_source(path: Path?) -> Source {
 // Reads what has arrived, waiting if nothing has. Returns 0 at the end of the input.
 fn Cursor.read(edit self, source: Source, edit into: [u8]) -> Size {
   require into.size > 0
+  claim if succeeds { result <= into.size }
 
   if @ahead.is_empty() {
     match source {
       :file(file, size) => {
+        if @fetched >= size { return 0 }
+
         wanted = min(into.size, size - @fetched)
         if file.read_at(@fetched, edit into[..wanted]) < wanted { fail file.error(:busy) }
         @fetched += wanted
@@ -61,7 +67,7 @@ fn Cursor.read(edit self, source: Source, edit into: [u8]) -> Size {
       }
       :stream(file) => {
         _ = file.read_more(@fetched, edit @ahead)
-        @fetched += @ahead.size
+        @fetched = offset_after(@fetched, @ahead.size)
       }
       :standard_input => return read_standard_input(edit into)
     }
@@ -111,14 +117,21 @@ pub fn Input.send_blocks(self) {
 type Splitter {
   cursor: Cursor,
   chain: Chain,
-  offset: Int = signature_size,
+  offset: Offset = signature_size,
   has_ended: Bool = false,
 }
 
 // Reads until the batch has a block, and keeps any others that have arrived with it.
 fn Splitter.fill(edit self, source: Source, edit batch: Batch) {
+  require batch.size == 0, not @has_ended
+
   var filled = 0
   while batch.headers.is_empty() {
+    invariant batch.size <= filled <= batch.bytes.size
+    invariant if batch.headers.is_empty() {
+      batch.size == 0 and not @has_ended and @chain.whole_block(batch.bytes[..filled]) is none
+    }
+
     // The blocks of a trace are usually alike, so a read of this size usually ends at a header.
     block_size = if filled < header_size { 0 } else { @size_of_next(batch.bytes[..header_size]) }
     wanted = max(blocks_per_read * block_size + header_size, least_read)
@@ -134,6 +147,8 @@ fn Splitter.fill(edit self, source: Source, edit batch: Batch) {
 }
 
 fn Splitter.size_of_next(self, header: [u8]) -> Size fails Problem {
+  require header.size == header_size
+
   var chain = @chain
   chain.open(header).block_size()
 }
@@ -141,13 +156,20 @@ fn Splitter.size_of_next(self, header: [u8]) -> Size fails Problem {
 // Lists the whole blocks among the bytes that have been read. A damaged header is left for later,
 // so that the blocks before it are sent first.
 fn Splitter.take_blocks(edit self, edit batch: Batch, filled: Size) {
+  require batch.size <= filled <= batch.bytes.size
+  claim old batch.size <= batch.size <= filled, batch.bytes == old batch.bytes
+  claim @has_ended or @chain.whole_block(batch.bytes[batch.size..filled]) is none
+  claim if batch.headers.is_empty() {
+    batch.size == old batch.size and @has_ended == old @has_ended
+  }
+
   while not @has_ended and filled - batch.size >= header_size {
     var chain = @chain
     header = chain.open(batch.bytes[batch.size..][..header_size]) catch _ { return }
     if header.block_size() > filled - batch.size { return }
 
     batch.add_block(header)
-    @offset += header.block_size()
+    @offset = offset_after(@offset, header.block_size())
     @chain = chain
     @has_ended = header.is_end()
   }

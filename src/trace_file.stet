@@ -1,11 +1,21 @@
 // Turns the blocks of a trace file into records, and records into blocks. It works a block at a
 // time, so that memory doesn't grow with the trace.
 
+must only panic explicitly
+
 import ./access { record_size }
-import ./batch { Batch }
+import ./batch { Batch, size_of_blocks }
 import ./codec { Coder }
 import ./damage { Damaged, Problem }
 import ./framing { Chain, Format, Header, Records, header_size, max_count, signature_size }
+
+// A place in a file.
+pub type Offset = Int where 0 <= it
+
+// Where a part of a file ends.
+pub fn offset_after(offset: Offset, size: Size) -> Offset {
+  offset.checked_add(size) else panic("no trace has 2^63 bytes")
+}
 
 // What it takes to restore a compressed trace: the coder, and room for a block.
 type Decoding { coder: Coder, buffer: Box<[u8; max_count * record_size]> }
@@ -15,25 +25,29 @@ fn Decoding.new() -> Decoding {
 }
 
 // `offset` is where in the file the next block begins.
-pub type Reader { decoding: Decoding? = none, offset: Int = signature_size }
+pub type Reader { decoding: Decoding? = none, offset: Offset = signature_size }
 
 pub fn Reader.new() -> Reader { Reader {} }
 
 // Passes on the records of each block in the file's next batch, once the block has been verified.
 pub fn Reader.each_block<E>(edit self, batch: Batch, visit: fn(Records) fails E) {
   var at = 0
-  for header in batch.headers {
+  for _index, header in batch.headers {
+    invariant at == size_of_blocks(batch.headers[.._index])
+
     payload = batch.bytes[at + header_size..at + header.block_size()]
     @read_block(header, payload, visit) catch Problem(problem) {
       fail Damaged { problem, offset: @offset }
     }
 
     at += header.block_size()
-    @offset += header.block_size()
+    @offset = offset_after(@offset, header.block_size())
   }
 }
 
 fn Reader.read_block<E>(edit self, header: Header, payload: [u8], visit: fn(Records) fails E) {
+  require payload.size == header.payload_size
+
   header.verify(payload)
   if header.is_end() { return }
 
