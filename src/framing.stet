@@ -113,6 +113,23 @@ pub spec fn Chain.whole_block(self, bytes: [u8]) -> Header? {
   if header.block_size() <= bytes.size { header } else { none }
 }
 
+// Some blocks in a row, how many bytes they take, and the chain after them.
+pub spec data Blocks { headers: List<Header>, size: Int, chain: Chain }
+
+// The first so many blocks in these bytes, if they're whole and their headers are sound.
+pub spec fn Chain.first_blocks(self, bytes: [u8], count: Int) -> Blocks? {
+  decreases count
+
+  if count <= 0 { return Blocks { headers: [], size: 0, chain: self } }
+
+  before = try @first_blocks(bytes, count - 1)
+  header_bytes = try bytes.slice(before.size, before.size + header_size)
+  var chain = before.chain
+  header = chain.open(header_bytes) catch _ { return none }
+  size = before.size + header.block_size()
+  if size <= bytes.size { Blocks { headers: before.headers + [header], size, chain } } else { none }
+}
+
 // The reader accepts a block as it was written, and refuses it if one byte of its payload changes.
 // Nothing calls this. It's here for its claim.
 pub fn notices_change(start: Chain, count: Count, payload: [u8], at: Size, byte: u8) -> Bool {

@@ -6,7 +6,7 @@ import io
 import ./batch { Batch }
 import ./conveyor
 import ./damage { Damaged, Problem }
-import ./framing { Chain, Format, header_size, signature_size }
+import ./framing { Blocks, Chain, Format, header_size, signature_size }
 import ./trace_file { Offset, offset_after }
 
 // Each hand-over may have to wake a thread, so a batch is more than one block.
@@ -22,16 +22,27 @@ type Source =
   | standard_input
 
 // `fetched` counts the bytes that have come from the source. `ahead` has those that are yet to be
-// used.
-data Cursor { fetched: Offset = 0, ahead: List<u8> = [] }
+// used. The claims call all that has come `received`.
+type Cursor {
+  fetched: Offset = 0,
+  ahead: List<u8> = [],
+  received: ProofOnly<List<u8>> = proof_only([]),
+}
+  claim @ahead.size <= @received.size == @fetched, @ahead == @received[@fetched - @ahead.size..]
+
+spec fn Cursor.used(self) -> Int { @fetched - @ahead.size }
 
 pub type Input { source: Source, pub readonly format: Format, start: Cursor }
+  claim @start.used() == signature_size, @start.received.starts_with(@format.signature.bytes)
 
 // Opens the file, or standard input if there's no path, and reads its signature.
 pub fn Input.open(path: Path?) -> Input {
   source = open_source(path)
   var cursor = Cursor {}, signature = [u8(0); signature_size], size = 0
   while size < signature_size {
+    invariant 0 <= size <= signature_size, cursor.used() == size
+    invariant signature[..size] == cursor.received[..size]
+
     more = cursor.read(source, edit signature[size..])
     if more == 0 { break }
     size += more
@@ -53,7 +64,24 @@ fn open_source(path: Path?) -> Source {
 // Reads what has arrived, waiting if nothing has. Returns 0 at the end of the input.
 fn Cursor.read(edit self, source: Source, edit into: [u8]) -> Size {
   require into.size > 0
-  claim if succeeds { result <= into.size }
+
+  // It only returns 0 if nothing is ahead.
+  claim if succeeds and result == 0 { @ahead.is_empty() }
+
+  // These are the input's next bytes.
+  claim if succeeds {
+    result <= into.size
+      and @received.starts_with(old @received)
+      and @used() == (old self).used() + result
+      and into[..result] == @received[(old self).used()..@used()]
+  }
+
+  // What has been received from a file is the start of what it holds.
+  claim every contents: List<u8> {
+    if succeeds and source is :file(file, _) and io.holds(file.name, contents) {
+      if contents.starts_with(old @received) { contents.starts_with(@received) }
+    }
+  }
 
   if @ahead.is_empty() {
     match source {
@@ -62,14 +90,17 @@ fn Cursor.read(edit self, source: Source, edit into: [u8]) -> Size {
 
         wanted = min(into.size, size - @fetched)
         if file.read_at(@fetched, edit into[..wanted]) < wanted { fail file.error(:busy) }
-        @fetched += wanted
-        return wanted
+        return @count_as_used(into[..wanted])
       }
       :stream(file) => {
         _ = file.read_more(@fetched, edit @ahead)
         @fetched = offset_after(@fetched, @ahead.size)
+        @received = proof_only(@received + @ahead)
       }
-      :standard_input => return read_standard_input(edit into)
+      :standard_input => {
+        size = read_standard_input(edit into)
+        return @count_as_used(into[..size])
+      }
     }
   }
 
@@ -77,6 +108,22 @@ fn Cursor.read(edit self, source: Source, edit into: [u8]) -> Size {
   into[..size].copy_from(@ahead[..size])
   @ahead.remove_range(0, size)
   size
+}
+
+// Notes bytes that went straight from the source to their user, and returns their size.
+fn Cursor.count_as_used(edit self, bytes: [u8]) -> Size {
+  proved require @ahead.is_empty()
+
+  @fetched = offset_after(@fetched, bytes.size)
+  @received = proof_only(@received + bytes)
+  bytes.size
+}
+
+// Takes back the end of what has been read, so that it's read again.
+fn Cursor.put_back(edit self, bytes: [u8]) {
+  proved require bytes.size <= @used(), bytes == @received[@used() - bytes.size..@used()]
+
+  @ahead = bytes + @ahead
 }
 
 // io.Reader would read this into a buffer of its own, and it would then have to be copied.
@@ -99,6 +146,8 @@ fn read_standard_input(edit into: [u8]) -> Size {
 pub fn Input.send_blocks(self) {
   var splitter = Splitter { cursor: @start, chain: Chain.new(@format) }
   while not splitter.has_ended {
+    invariant splitter.offset == splitter.cursor.used()
+
     var batch = conveyor.next_empty(:incoming)
     splitter.fill(@source, edit batch) catch Problem(problem) {
       fail Damaged { problem, offset: splitter.offset }
@@ -124,13 +173,45 @@ type Splitter {
 // Reads until the batch has a block, and keeps any others that have arrived with it.
 fn Splitter.fill(edit self, source: Source, edit batch: Batch) {
   require batch.size == 0, not @has_ended
+  proved require @offset == @cursor.used()
+
+  // The batch has the input's next bytes, and the next batch will begin where it ends. So however
+  // the bytes arrive, none is lost or repeated.
+  claim if succeeds {
+    @offset == @cursor.used() == old @offset + batch.size
+      and batch.bytes[..batch.size] == @cursor.received[old @offset..@offset]
+      and @cursor.received.starts_with(old @cursor.received)
+  }
+
+  // Its headers are those that opening one block after another finds there.
+  claim if succeeds {
+    batch.headers.size > 0
+      and (old @chain).first_blocks(batch.bytes, batch.headers.size)
+        == Blocks { headers: batch.headers, size: batch.size, chain: @chain }
+      and @has_ended == batch.headers.any(header => header.is_end())
+  }
+
+  // Nothing is taken after the block that marks the end.
+  claim if succeeds {
+    every index in 0..batch.headers.size - 1 { not batch.headers[index].is_end() }
+  }
+
+  // A block that's sound and has all arrived is never refused.
+  claim if fails Problem {
+    @offset == old @offset and (old @chain).whole_block(@cursor.received[@offset..]) is none
+  }
 
   var filled = 0
   while batch.headers.is_empty() {
     invariant batch.size <= filled <= batch.bytes.size
-    invariant if batch.headers.is_empty() {
-      batch.size == 0 and not @has_ended and @chain.whole_block(batch.bytes[..filled]) is none
-    }
+    invariant @offset == old @offset + batch.size, @cursor.used() == old @offset + filled
+    invariant batch.bytes[..filled] == @cursor.received[old @offset..@cursor.used()]
+    invariant @cursor.received.starts_with(old @cursor.received)
+    invariant (old @chain).first_blocks(batch.bytes, batch.headers.size)
+      == Blocks { headers: batch.headers, size: batch.size, chain: @chain }
+    invariant @has_ended == batch.headers.any(header => header.is_end())
+    invariant every index in 0..batch.headers.size - 1 { not batch.headers[index].is_end() }
+    invariant if batch.headers.is_empty() { @chain.whole_block(batch.bytes[..filled]) is none }
 
     // The blocks of a trace are usually alike, so a read of this size usually ends at a header.
     block_size = if filled < header_size { 0 } else { @size_of_next(batch.bytes[..header_size]) }
@@ -143,7 +224,7 @@ fn Splitter.fill(edit self, source: Source, edit batch: Batch) {
     @take_blocks(edit batch, filled)
   }
 
-  @cursor.ahead = batch.bytes[batch.size..filled] + @cursor.ahead
+  @cursor.put_back(batch.bytes[batch.size..filled])
 }
 
 fn Splitter.size_of_next(self, header: [u8]) -> Size fails Problem {
@@ -156,14 +237,19 @@ fn Splitter.size_of_next(self, header: [u8]) -> Size fails Problem {
 // Lists the whole blocks among the bytes that have been read. A damaged header is left for later,
 // so that the blocks before it are sent first.
 fn Splitter.take_blocks(edit self, edit batch: Batch, filled: Size) {
-  require batch.size <= filled <= batch.bytes.size
-  claim old batch.size <= batch.size <= filled, batch.bytes == old batch.bytes
+  require batch.size == 0, filled <= batch.bytes.size, not @has_ended
+  claim batch.size <= filled, batch.bytes == old batch.bytes
+  claim @offset == old @offset + batch.size, identical(@cursor, old @cursor)
+  claim (old @chain).first_blocks(batch.bytes, batch.headers.size)
+    == Blocks { headers: batch.headers, size: batch.size, chain: @chain }
+  claim @has_ended == batch.headers.any(header => header.is_end())
+  claim every index in 0..batch.headers.size - 1 { not batch.headers[index].is_end() }
   claim @has_ended or @chain.whole_block(batch.bytes[batch.size..filled]) is none
-  claim if batch.headers.is_empty() {
-    batch.size == old batch.size and @has_ended == old @has_ended
-  }
 
   while not @has_ended and filled - batch.size >= header_size {
+    invariant (old @chain).first_blocks(batch.bytes, batch.headers.size)
+      == Blocks { headers: batch.headers, size: batch.size, chain: @chain }
+
     var chain = @chain
     header = chain.open(batch.bytes[batch.size..][..header_size]) catch _ { return }
     if header.block_size() > filled - batch.size { return }
