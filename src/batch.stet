@@ -2,7 +2,7 @@
 
 must not panic
 
-import ./framing { Header, header_size }
+import ./framing { Header, header_size, size_of_blocks }
 
 // This is a little more than two of the largest blocks.
 const max_size = 400 * 1024
@@ -19,8 +19,10 @@ pub type Batch {
   // No file can make a batch take more memory than this.
   claim @bytes.size <= max_size, @headers.size * header_size <= @size
 
-pub spec fn size_of_blocks(headers: [Header]) -> Int {
-  headers.sum(header => header_size + header.payload_size)
+// Whether the payload of this block, counting from 0, matches its header.
+pub spec fn Batch.is_intact(self, index: Int) -> Bool {
+  (header, at) = (@headers[index], size_of_blocks(@headers[..index]))
+  header.matches(@bytes[at + header_size..at + header.block_size()])
 }
 
 pub fn Batch.new() -> Batch { Batch {} }

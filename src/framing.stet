@@ -19,6 +19,8 @@ import ./access { record_size }
 import ./codec
 import ./damage { Problem }
 
+part proofs/framing
+
 pub const signature_size = 8
 pub const header_size = 16
 
@@ -67,8 +69,14 @@ pub fn Header.is_end(self) -> Bool { @count == 0 }
 
 pub fn Header.block_size(self) -> Size { header_size + Int(@payload_size) }
 
+pub spec fn size_of_blocks(headers: [Header]) -> Int {
+  headers.sum(header => header_size + header.payload_size)
+}
+
+pub fn Header.matches(self, payload: [u8]) -> Bool { crc.crc32c(0, payload) == @payload_checksum }
+
 pub fn Header.verify(self, payload: [u8]) fails Problem {
-  if crc.crc32c(0, payload) != @payload_checksum { fail :payload_checksum }
+  if not @matches(payload) { fail :payload_checksum }
 }
 
 // The running checksum of a file's headers. A writer and a reader each keep one.

@@ -7,7 +7,9 @@ import ./batch { Batch }
 import ./conveyor
 import ./damage { Damaged, Problem }
 import ./framing { Blocks, Chain, Format, header_size, signature_size }
-import ./trace_file { Offset, offset_after }
+import ./trace_file { Offset, Reader, offset_after }
+
+part proofs/reading
 
 // Each hand-over may have to wake a thread, so a batch is more than one block.
 const blocks_per_read = 2

@@ -4,10 +4,12 @@
 must only panic explicitly
 
 import ./access { record_size }
-import ./batch { Batch, size_of_blocks }
+import ./batch { Batch }
 import ./codec { Coder }
 import ./damage { Damaged, Problem }
-import ./framing { Chain, Format, Header, Records, header_size, max_count, signature_size }
+import ./framing {
+  Chain, Format, Header, Records, header_size, max_count, signature_size, size_of_blocks,
+}
 
 // A place in a file.
 pub type Offset = Int where 0 <= it
@@ -31,9 +33,15 @@ pub fn Reader.new() -> Reader { Reader {} }
 
 // Passes on the records of each block in the file's next batch, once the block has been verified.
 pub fn Reader.each_block<E>(edit self, batch: Batch, visit: fn(Records) fails E) {
+  // It only succeeds if every payload matches the checksum in its header.
+  claim if succeeds {
+    every index in 0..batch.headers.size { batch.is_intact(index) }
+  }
+
   var at = 0
   for _index, header in batch.headers {
     invariant at == size_of_blocks(batch.headers[.._index])
+    invariant every index in 0.._index { batch.is_intact(index) }
 
     payload = batch.bytes[at + header_size..at + header.block_size()]
     @read_block(header, payload, visit) catch Problem(problem) {
