@@ -43,6 +43,8 @@ pub type Coder { predictor: Predictor, scratch: Scratch }
 
 pub fn Coder.new() -> Coder { Coder { predictor: Predictor.new(), scratch: Scratch.new() } }
 
+pub spec fn Coder.is_in_step(self, other: Coder) -> Bool { @predictor == other.predictor }
+
 // Replaces `payload` with that of a block that has these records.
 pub fn Coder.encode(edit self, records: [u8], edit payload: List<u8>) {
   require records.size % record_size == 0, records.size <= max_count * record_size

@@ -11,6 +11,8 @@ import ./framing {
   Chain, Format, Header, Records, header_size, max_count, signature_size, size_of_blocks,
 }
 
+part proofs/trace_file
+
 // A place in a file.
 pub type Offset = Int where 0 <= it
 
@@ -76,6 +78,7 @@ type Encoding { coder: Coder, payload: List<u8> = [] }
 
 // Each of a Writer's calls passes the file's next pieces to `add`.
 pub type Writer { chain: Chain, encoding: Encoding? }
+  claim (@encoding is none) == (@chain.format is :raw)
 
 pub fn Writer.start<E>(format: Format, add: fn([u8]) fails E) -> Writer {
   add(format.signature)
