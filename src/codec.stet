@@ -49,6 +49,8 @@ pub spec fn Coder.is_in_step(self, other: Coder) -> Bool { @predictor == other.p
 pub fn Coder.encode(edit self, records: [u8], edit payload: List<u8>) {
   require records.size % record_size == 0, records.size <= max_count * record_size
 
+  claim terminates
+
   // No block grows by more than its checksum.
   claim payload.size <= records.size + 4
 
@@ -137,6 +139,9 @@ fn Coder.learn(edit self, records: [u8]) {
 // Fills `records`, which has to have the block's size, from the block's payload.
 pub fn Coder.decode(edit self, payload: [u8], edit records: [u8]) fails Problem {
   require records.size % record_size == 0, records.size <= max_count * record_size
+
+  // No payload can keep it going forever.
+  claim terminates
 
   // Records are only returned if they match the checksum that came with them.
   claim if succeeds { payload.le32(0) == crc.crc32c(0, records) }

@@ -315,6 +315,7 @@ inline fn Predictor.run_chase<n>(
   var is_hit = true
   spec var laps = 0
   while is_hit and index <= end - n {
+    decreases (end - index, Int(is_hit))
     invariant laps >= 0, index == first + laps * n, index <= end
     invariant start.after_hits(index - first).has_chased(start, lap, laps, node, fields)
     invariant every earlier in first..index { accept(earlier, start.hit_at(earlier - first)) }
@@ -322,9 +323,11 @@ inline fn Predictor.run_chase<n>(
     // Hashing once for each region keeps that out of the wait from one node to the next.
     region = region_of(node.address)
     region_slot = region_start(instructions[0], node.address)
+    spec entered = index
     while index <= end - n and region_of(node.address) == region {
       spec now = start.after_hits(index - first)
 
+      invariant index > entered or (index == entered and region_of(node.address) == region)
       invariant laps >= 0, index == first + laps * n, index <= end
       invariant now.has_chased(start, lap, laps, node, fields)
       invariant every earlier in first..index { accept(earlier, start.hit_at(earlier - first)) }

@@ -240,6 +240,7 @@ fn Splitter.size_of_next(self, header: [u8]) -> Size fails Problem {
 // so that the blocks before it are sent first.
 fn Splitter.take_blocks(edit self, edit batch: Batch, filled: Size) {
   require batch.size == 0, filled <= batch.bytes.size, not @has_ended
+  claim terminates
   claim batch.size <= filled, batch.bytes == old batch.bytes
   claim @offset == old @offset + batch.size, identical(@cursor, old @cursor)
   claim (old @chain).first_blocks(batch.bytes, batch.headers.size)
