@@ -124,6 +124,8 @@ fn Coder.learn(edit self, records: [u8]) {
   var done: Size = 0
   loop {
     invariant done * record_size <= records.size
+
+    // Runs of misses and single accesses take turns, and each leaves the plain state.
     invariant @predictor == (old @predictor).after_records(records, done)
 
     rest = records[done * record_size..]
@@ -189,7 +191,6 @@ fn Coder.decode_codes(edit self, codes: [u8], edit records: [u8]) fails Problem 
   count = records.size / record_size
   var at: Size = 0, done = 0
   while at < codes.size {
-    invariant 0 <= done <= count
     invariant every original: List<u8> {
       if are_codes_for(codes, start, original, records.size) {
         is_between_codes(start, original, done, at)

@@ -150,7 +150,6 @@ inline fn Predictor.run_steps(
       same_tables(now, self),
       now.sites == @sites,
       now.previous == previous
-    invariant every earlier in first..index { accept(earlier, start.hit_at(earlier - first)) }
 
     proof lap_step(now, lap, at)
     step = lap[at]
@@ -413,11 +412,7 @@ inline fn after_laps(recent_strides: u64, laps: Size, stride: u64) -> u64 {
   claim result == shifted(recent_strides, laps, stride)
 
   var register = recent_strides
-  for _lap in 0..min(laps, 4) {
-    invariant register == shifted(recent_strides, _lap, stride)
-
-    register = (register <<% 16) ^ stride
-  }
+  for _ in 0..min(laps, 4) { register = (register <<% 16) ^ stride }
 
   proof if laps > 4 { four_strides_fill(recent_strides, laps, stride) }
   register

@@ -25,7 +25,6 @@ pub inline fn Predictor.run_misses(
 
   var count: Size = 0
   loop {
-    invariant count * record_size <= records.size
     invariant self == (old self).after_records(records, count)
 
     chunk = records[count * record_size..].first_items(miss_chunk * record_size)
@@ -65,10 +64,6 @@ fn Predictor.learn_addresses(edit self, records: [u8], edit distances: [u64; mis
   count = records.size / record_size
   var previous = @previous.address, index: Size = 0
   while index < count {
-    invariant index <= count
-      and start.are_misses(records, index)
-      and start.has_distances(records, index, distances)
-
     spec now = start.after_records(records, index)
 
     invariant sites == now.sites[..]

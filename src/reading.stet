@@ -148,6 +148,7 @@ fn read_standard_input(edit into: [u8]) -> Size {
 pub fn Input.send_blocks(self) {
   var splitter = Splitter { cursor: @start, chain: Chain.new(@format) }
   while not splitter.has_ended {
+    // Whatever was read past the last batch has been put back.
     invariant splitter.offset == splitter.cursor.used()
 
     var batch = conveyor.next_empty(:incoming)

@@ -78,11 +78,6 @@ proof fn code_reads_back(codes: [u8], at: Int, hits: Count, surprise: Surprise) 
     from_zigzag(codes[address_at..end].load_le64_padded()) == distance
   }
 
-  unfold surprise_code(hits, surprise)
-  prove codes[at + 1..instruction_at] == run_bytes(hits)
-  prove codes[instruction_at..address_at] == instruction_bytes(surprise.instruction)
-  prove codes[address_at..end] == address_bytes(surprise.address)
-  if hits >= 3 { leb128.reads_back(codes[at + 1..], u64(hits - 3)) }
   if surprise.address is :spelled(distance) {
     distance_reads_back(codes[address_at..end], distance)
   }
@@ -151,11 +146,7 @@ proof fn codes_carry_on(start: Predictor, records: [u8], first: Int, count: Int)
     == codes_for(start, records, first) + codes_for(before, rest, count)
   claim trailing_hits(start, records, first + count) == trailing_hits(before, rest, count)
 
-  if count > 0 {
-    codes_carry_on(start, records, first, count - 1)
-    predictor.carries_on(start, records, first, rest, count)
-    prove start.surprise_at(records, first + count - 1) == before.surprise_at(rest, count - 1)
-  }
+  if count > 0 { codes_carry_on(start, records, first, count - 1) }
 }
 
 // ## Decoding them
@@ -188,7 +179,6 @@ proof fn no_surprises_are_hits(start: Predictor, records: [u8], first: Int, end:
   if first < end {
     no_surprises_are_hits(start, records, first, end - 1)
     hits_add_no_codes(start, records, first, end - 1)
-    predictor.hit_is_no_surprise(before, end - 1 - first, access.load(records, end - 1))
   }
 }
 

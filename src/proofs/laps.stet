@@ -111,11 +111,6 @@ spec fn Predictor.guess_for(self, step: Step, previous: u64) -> u64 {
 proof fn hit_adds_step(now: Predictor, steps: [Step]) {
   require now.has_taken(steps)
   claim now.after_hit().has_taken(steps + [now.next_step()])
-
-  unfold now.after_hit()
-  unfold now.has_taken(steps)
-  unfold now.after_hit().has_taken(steps + [now.next_step()])
-  prove if own_sites(steps + [now.next_step()]) { own_sites(steps) }
 }
 
 spec fn step_before(lap: [Step], at: Int) -> Step {
@@ -148,10 +143,6 @@ proof fn lap_rotates(now: Predictor, lap: [Step], next: Int) {
   claim now.is_in_lap(lap[next..] + lap[..next], 0)
 
   spec turned = lap[next..] + lap[..next]
-  prove every at in 0..lap.size {
-    lap[at] == turned[if at >= next { at - next } else { at + lap.size - next }]
-  }
-
   prove if own_sites(turned) { own_sites(lap) }
 }
 
@@ -169,7 +160,6 @@ proof fn lap_step(now: Predictor, lap: [Step], at: Int) {
   )
   claim next.is_in_lap(lap, if at + 1 == lap.size { 0 } else { at + 1 })
 
-  unfold now.after_hit()
   unfold now.is_in_lap(lap, at)
   prove now.names(step)
 }
@@ -249,7 +239,6 @@ proof fn four_strides_fill(recent_strides: u64, count: Int, stride: u64) {
   if count > 4 {
     four_strides_fill(recent_strides, count - 1, stride)
     fifth_stride_changes_nothing(recent_strides, stride)
-    unfold shifted(recent_strides, 4, stride) 5
   }
 }
 
@@ -325,9 +314,6 @@ proof fn keeps_stride_again(
   require next.sites[step.site] == site.moved_to(site.address +% site.stride, previous)
 
   claim next.keeps_stride(step, previous +% previous_stride, previous_stride)
-
-  prove next.sites[step.site].stride == site.stride
-  cases step.source
 }
 
 proof fn strided_lap(
@@ -346,18 +332,11 @@ proof fn strided_lap(
 
   spec next = now.after_hits(lap.size)
   unfold now.has_strided(start, lap, laps, addresses, strides)
-  strides_are_guessed(now, lap, addresses, strides)
   lap_moves_sites(now, lap, addresses, lap.size)
-  prove now.is_latest(lap[lap.size - 1]) by { unfold now.is_in_lap(lap, 0) }
+  prove now.is_latest(lap[lap.size - 1])
   prove every at in 0..lap.size {
     next.sites[lap[at].site].stride == strides[at]
       and next.sites[lap[at].site].address == addresses[at]
-  }
-
-  prove every at in 0..lap.size { next.stride_before(lap, at) == now.stride_before(lap, at) }
-  prove every at in 0..lap.size {
-    next.address_before(next_addresses, at)
-      == now.address_before(addresses, at) +% now.stride_before(lap, at)
   }
 
   prove every at in 0..lap.size {
@@ -372,20 +351,10 @@ proof fn strided_lap(
     )
   }
 
-  prove next.strides_to(lap, next_addresses, strides, lap.size)
-  prove same_outside(next, start, lap)
   prove every at in 0..lap.size {
     next.sites[lap[at].site].recent_strides
       == shifted(start.sites[lap[at].site].recent_strides, laps + 1, strides[at])
   }
-
-  prove next.sites[lap[0].site].offset
-    == next.sites[lap[0].site].address -% (next.previous.address -% strides[lap.size - 1])
-}
-
-proof fn strides_are_guessed(now: Predictor, lap: [Step], addresses: [u64], strides: [u64]) {
-  require now.strides_to(lap, addresses, strides, lap.size)
-  claim now.guesses(lap, addresses)
 }
 
 proof fn strided_hits(
@@ -403,8 +372,6 @@ proof fn strided_hits(
     now.hit_at(at) == Access { instruction: lap[at].instruction, address: addresses[at] }
   }
 
-  unfold now.has_strided(start, lap, laps, addresses, strides)
-  strides_are_guessed(now, lap, addresses, strides)
   lap_moves_sites(now, lap, addresses, lap.size)
 }
 
@@ -445,8 +412,6 @@ proof fn strided_sites(
   claim now.previous.address == addresses[lap.size - 1] -% strides[lap.size - 1]
   claim now.is_in_lap(lap, 0), same_outside(now, start, lap)
 
-  unfold now.has_strided(start, lap, laps, addresses, strides)
-  unfold now.is_in_lap(lap, 0)
   prove every at in 0..lap.size {
     now.sites[lap[at].site].address == addresses[at] -% strides[at]
   }
@@ -460,9 +425,6 @@ proof fn sites_settle_state(start: Predictor, now: Predictor, written: Predictor
   require written.recent_instructions == start.recent_instructions
   require written.previous == Access { ..start.previous, address: now.previous.address }
   claim written == now
-
-  unfold start.is_in_lap(lap, 0)
-  unfold now.is_in_lap(lap, 0)
 }
 
 // ## A chase
@@ -538,11 +500,7 @@ proof fn chased_lap(
 
   spec next = now.after_hits(lap.size)
   spec stride = next_node -% node.address
-  unfold now.has_chased(start, lap, laps, node, fields)
-  prove now.is_latest(lap[lap.size - 1]) by { unfold now.is_in_lap(lap, 0) }
-  prove every at in 1..lap.size { now.came_after(lap[at], lap[at - 1]) } by {
-    unfold now.is_in_lap(lap, 0)
-  }
+  prove now.is_latest(lap[lap.size - 1])
 
   prove every at in 1..lap.size {
     now.sites[lap[at].site].offset == fields[at] -% fields[at - 1]
