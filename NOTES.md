@@ -10,6 +10,7 @@
 4. A run that fails never leaves output that passes for a whole trace, and never harms its input.
 5. Memory doesn't grow with the trace, and tens of millions of accesses go through each second.
 6. Loops, sweeps and pointer chases shrink a lot, and no trace grows by more than a few bytes a block.
+7. A file that an earlier build saved still opens, and has the same accesses.
 
 ## Other rules
 - `compress` refuses a trace that's already compressed, and `restore` one that's raw. Both refuse an output that names their input. These exit with 2.

@@ -34,19 +34,32 @@ Reading, coding and writing each have a thread. On Linux, the thread that reads 
 Each is described at the top of its file: an access's record in src/access.stet, the blocks and checksums of both kinds of file in src/framing.stet, and the codes in src/codec.stet. src/predictor.stet says what the codes refer to, and src/laps.stet and src/misses.stet apply its rules to whole runs at once.
 
 ## What's proved
-- Taking one access at a time from the same state, the decoder's predictor turns what the encoder's says about any access back into that access, and the two are then in the same state again. But the program takes most accesses in runs of hits or of misses. That those have the same effect is only tested, and so is writing the codes as bytes and reading them back.
+The claims stand beside the code, and their lemmas are in src/proofs/.
+
+**Coding**
+- In either format, any block that's written is accepted, and gives back exactly its records. The two sides' predictors start the same, and are the same again after each block.
+- Runs of hits and of misses give the same accesses and state as taking one access at a time, and a block's payload is the one that that would give. These proofs share the rules for one access with the code, so they don't say that the predictions are good, or the same as an earlier build's.
 - No block grows by more than four bytes.
-- A block's header and payload are accepted as they were written, and refused if one byte of the payload has changed.
-- No bytes can crash the code that checks a header, or that encodes or decodes a block. The code that feeds it from files is only tested.
+- No bytes can crash the code that checks a header, or that encodes or decodes a block, or keep it going forever.
+
+**Cutting a file into blocks**
+- However the input's bytes arrive, each batch has the next of them, with none lost or repeated, and lists the blocks that begin there. It takes nothing after the block that marks the end. That the bytes which arrive are the input's own is proved for a regular file that doesn't change, and only tested for a pipe.
+- A batch is refused if any one byte of a block's header or payload has changed, wherever the block comes in it. A block that has all arrived with a sound header always gets into a batch.
+- No bytes can crash src/reading.stet or src/trace_file.stet, short of an input of 2^63 bytes.
+- No file can make a batch hold more than 400 KB, or list more headers than fit in that.
+
+**Where the proofs stop:** each is about one block or one batch. The loops that send every batch from thread to thread in order, and insist on the end of the file, are only tested. So are writing the output, the processor and the command line.
 
 **Checked on every run:** each restored block has to match the checksum of the original accesses.
 
 ## What's only tested
-- Whole traces come back byte for byte, for generated inputs and for every workload. The encoder matches a slow, plain one, and after each block both sides have the state of a predictor that took one access at a time.
+- Whole traces come back byte for byte, for generated inputs and for every workload.
+- Files that an earlier build saved still open, with the same accesses (src/saved/).
 - The processor makes the same traces as a slow, plain one.
-- Files are refused if they're cut short or changed at any byte, or have blocks dropped, repeated or moved. The checksums catch accidents, and not forgery.
+- Whole files are refused if they're cut short or changed at any byte, have more after their end, or have blocks dropped, repeated or moved. The checksums catch accidents, and not forgery.
 - A kill, a power loss or a failing disk leaves the old output file or the whole new one.
 - The threads keep the blocks in order, and report the first damage in a file.
+- Memory stays under 32 MB, and is within 5 MB for a trace that's 15 times as long, even with a slow reader or tiny blocks. test/memory.sh is skipped where GNU time or python3 is missing.
 - How much each workload shrinks.
 
-Speed and memory were measured by hand. slow/billion.sh runs a billion accesses of each workload through every command, in about two minutes.
+Speed, and the figures for memory under "Size and speed", were measured by hand. slow/billion.sh runs a billion accesses of each workload through every command, in about two minutes.
