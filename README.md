@@ -44,7 +44,7 @@ The claims stand beside the code, and their lemmas are in src/proofs/.
 
 **Cutting a file into blocks**
 - However the input's bytes arrive, each batch has the next of them, with none lost or repeated, and lists the blocks that begin there. It takes nothing after the block that marks the end. That the bytes which arrive are the input's own is proved for a regular file that doesn't change, and only tested for a pipe.
-- A batch is refused if any one byte of a block's header or payload has changed, wherever the block comes in it. A block that has all arrived with a sound header always gets into a batch.
+- A batch is refused if any one byte of a block's header or payload has changed, wherever the block comes in it. The cutting itself never refuses a block that has all arrived with a sound header.
 - No bytes can crash src/reading.stet or src/trace_file.stet, short of an input of 2^63 bytes.
 - No file can make a batch hold more than 400 KB, or list more headers than fit in that.
 
