@@ -13,7 +13,7 @@
 7. A file that an earlier build saved still opens, and has the same accesses.
 
 ## Other rules
-- `compress` refuses a trace that's already compressed, and `restore` one that's raw. Both refuse an output that names their input. These exit with 2.
+- `compress` refuses a trace that's already compressed, and `restore` one that's raw. Every command refuses an output that is its input's file, whether by a name, a link or a redirected stream. These exit with 2.
 - Nothing may follow a trace's end, so two traces that are joined with `cat` are refused.
 - When the output is a pipe, the sound blocks before any damage have already been sent. The end isn't marked, so the next reader refuses the stream.
 - A reader that closes the output pipe early is a failure to write, which exits with 3. If the output was named by a path such as /dev/stdout, SIGPIPE may end the run instead.

@@ -3,5 +3,5 @@ stet 55 sha384:26ddffcae810c9e652173bd82c143449b901fbec22662ef3d37be99e9c436ea6b
 // All that this program may access. If its code needs more, stet check says what to add.
 limits src/main.stet
   may edit args
-  // Only to identify and lock these, if they're pipes. See src/pipes.stet.
+  // Only to tell which files these are, and to lock them if they're pipes (src/pipes.stet).
   may read /dev/stdin, /dev/stdout

@@ -55,13 +55,27 @@ fn send_generated(options: Generate) {
 // twice.
 type Mistake = already(Format) | same_file
 
-// Rewrites a trace in the other format, with the same blocks.
-fn convert(input: cli.FileOrDash, output: cli.FileOrDash, format: Format) {
-  if input.path() is some(from) and output.path() is some(to) and io.is_same_file(from, to) {
-    fail Mistake.same_file
+// Describes the file at the path, or else the one behind the standard stream. A stream still works
+// on a system that won't say which file it is.
+fn stat_of(path: Path?, stream: Path) -> io.Stat? {
+  if path is some(name) { return io.stat(name) }
+  io.stat(stream) catch _ { none }
+}
+
+// Opens the input, unless writing the output would change it. A socket or a terminal can be both,
+// since it doesn't give back what's written to it.
+fn open_input(input: Path?, output: Path?) -> Input {
+  (from, to) = (stat_of(input, "/dev/stdin"), stat_of(output, "/dev/stdout"))
+  if from is some(source) and to is some(target) and source.is_same_file(target) {
+    if source.kind is not :socket | :char_device { fail Mistake.same_file }
   }
 
-  trace = Input.open(input.path())
+  Input.open(input)
+}
+
+// Rewrites a trace in the other format, with the same blocks.
+fn convert(input: cli.FileOrDash, output: cli.FileOrDash, format: Format) {
+  trace = open_input(input.path(), output.path())
   if trace.format == format { fail Mistake.already(format) }
 
   cores.each(3, stage => match stage {
@@ -89,7 +103,7 @@ fn send_converted(to: Format, is_printed: Bool) {
 }
 
 fn check(input: cli.FileOrDash) {
-  trace = Input.open(input.path())
+  trace = open_input(input.path(), output: none)
   cores.each(2, stage => match stage {
     0 => print_summary(trace.format)
     else => send_input(input, trace)
