@@ -24,6 +24,10 @@ sleep 1 | expect_stopped restore - folder/new
 [ "$(ls -A folder)" = kept ]
 [ "$(cat folder/kept)" = old ]
 
+# Nothing ever opens this to read it.
+mkfifo unread
+expect_stopped generate unread -n $endless
+
 [ "$("$PROGRAM" generate - -n $endless | head -c 8)" = MTRACE1R ]
 
 # A result that couldn't be printed is a failure to write, like any other.
