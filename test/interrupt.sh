@@ -4,11 +4,14 @@ set -eu
 
 endless=1000000000000
 
+# A run's own streams may lead anywhere, so the script reports by this one.
+exec 4>&2
+
 # Stops the program after a moment. It exits with 143 for SIGTERM, or 137 if it had to be killed.
 expect_stopped() {
   code=0
   timeout --preserve-status --kill-after 4 0.3 "$PROGRAM" "$@" || code=$?
-  [ "$code" = 143 ] || { echo "$*: exit code $code"; exit 1; }
+  [ "$code" = 143 ] || { echo "$*: exit code $code" >&4; exit 1; }
 }
 
 mkdir folder
@@ -24,9 +27,20 @@ sleep 1 | expect_stopped restore - folder/new
 [ "$(ls -A folder)" = kept ]
 [ "$(cat folder/kept)" = old ]
 
-# Nothing ever opens this to read it.
-mkfifo unread
-expect_stopped generate unread -n $endless
+# Whatever a command is waiting to write to, it stops without a word. Nothing has `unopened` open.
+# This script holds `unread` open, and the first run fills it.
+"$PROGRAM" generate raw -w random -n 300000
+"$PROGRAM" compress raw small
+mkfifo unopened unread
+exec 3<> unread
+for command in "generate -n $endless" "compress raw" "restore small"; do
+  for output in unopened unread /dev/fd/3 /dev/stdout -; do
+    expect_stopped $command $output > unread 2> messages
+    [ ! -s messages ] || { cat messages; exit 1; }
+  done
+done
+
+exec 3>&-
 
 [ "$("$PROGRAM" generate - -n $endless | head -c 8)" = MTRACE1R ]
 
