@@ -6,14 +6,14 @@ import crc
 import io
 import sockets
 import ./access { record_size }
-import ./conveyor { Belts, Conveyor, Interrupted, stop_if_interrupted }
+import ./conveyor { Belts, Conveyor, Interrupted }
 import ./damage { Damaged }
 import ./framing { Format, Records, max_count }
 import ./reading { Input }
 import ./pipes
 import ./processor { Processor, Workload }
 import ./trace_file { Reader }
-import ./writing
+import ./writing { destination_of }
 
 // Generates, compresses, restores and checks memory traces. A file that's named - is standard input
 // or output.
@@ -34,7 +34,7 @@ Generate is cli.Cli { accesses as "-n --accesses", workload as "-w --workload" }
 
 fn generate(output: cli.FileOrDash, options: Generate) {
   cores.each(2, stage => match stage {
-    0 => writing.save(output.path())
+    0 => writing.save(destination_of(output.path()))
     else => send_generated(options)
   })
 }
@@ -79,7 +79,7 @@ fn convert(input: cli.FileOrDash, output: cli.FileOrDash, format: Format) {
   if trace.format == format { fail Mistake.already(format) }
 
   cores.each(3, stage => match stage {
-    0 => writing.save(output.path())
+    0 => writing.save(destination_of(output.path()))
     1 => send_converted(format, is_printed: output.path() is none)
     else => send_input(input, trace)
   })
@@ -113,7 +113,6 @@ fn check(input: cli.FileOrDash) {
 fn print_summary(format: Format) {
   var count = 0, checksum = u64(0), reader = Reader.new()
   conveyor.each_batch(:incoming, batch => reader.each_block(batch, records => {
-    stop_if_interrupted()
     count += records.count()
     checksum = crc.crc64(checksum, records.bytes)
   }))
@@ -147,8 +146,20 @@ fn exit_code_of(command: Command) -> u8 {
   0
 }
 
+fn Command.saves_file(self) -> Bool {
+  match self {
+    :generate(output, _) | :compress(_, output) | :restore(_, output) =>
+      destination_of(output.path()) is :file(_)
+    :check(_) => false
+  }
+}
+
 fn main() -> u8 {
   command = cli.read<Command>("mtrace") catch e { return cli.report(e) }
+
+  // With nothing to clean up, a signal ends the run at once. One that was caught would go unnoticed
+  // while a pipe or a terminal held up the output.
+  if not command.saves_file() { return exit_code_of(command) }
 
   // Catching these lets a save remove its unfinished file, which may have gigabytes in it.
   (exit_code, received) = sockets.until_signal([:int, :term, :hup], 5s, () => exit_code_of(command))

@@ -61,13 +61,27 @@ pub fn send_trace(format: Format, fill: fn(edit Output) fails Damaged | io.Error
   })
 }
 
-// Writes what's sent to the file, or to standard output if there's no path.
-pub fn save(path: Path?) {
-  name = path else return write_in_order("/dev/stdout", bytes => io.write_stdout(bytes))
-  if is_plain_file(name) {
-    save_file(name)
-  } else {
-    io.save_or_print(name, add => write_in_order(name, add))
+// Where a trace goes. A file is replaced whole, and the others take the trace as it comes.
+pub type Destination = file(Path) | standard_output | pipe(Path) | device(Path)
+
+// What the path leads to, or standard output if there's no path.
+pub fn destination_of(path: Path?) -> Destination {
+  name = path else return :standard_output
+  stat = io.stat(name) catch _ { none }  // If it can't be looked at, saving will say why.
+  match stat?.kind else :file {
+    :pipe | :socket => :pipe(name)
+    :char_device => :device(name)
+    :file | :folder | :link | :block_device | :unknown => :file(name)
+  }
+}
+
+// Writes what's sent on the outgoing belt.
+pub fn save(destination: Destination) {
+  match destination {
+    :standard_output => write_in_order("/dev/stdout", bytes => io.write_stdout(bytes))
+    :file(path) if is_plain_file(path) => save_file(path)
+    :file(path) | :pipe(path) | :device(path) =>
+      io.save_or_print(path, add => write_in_order(path, add))
   }
 }
 

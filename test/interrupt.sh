@@ -16,8 +16,10 @@ expect_stopped() {
 
 mkdir folder
 echo old > folder/kept
+ln -s folder/kept link
 
 expect_stopped generate folder/kept -n $endless
+expect_stopped generate link -n $endless
 expect_stopped generate /dev/null -n $endless
 expect_stopped generate - -n $endless > /dev/null
 "$PROGRAM" generate - -n $endless | expect_stopped compress - folder/new
