@@ -40,6 +40,11 @@ for command in compress restore; do
   head -c $expected $to | cmp - early
 done
 
+expected=$(($(wc -c < small) - 16))
+{ head -c -16 raw; sleep 2; } | "$PROGRAM" compress - /dev/stdout 2> /dev/null |
+  timeout 1.5 head -c $expected > early
+head -c $expected small | cmp - early
+
 # Two runs that meet on their pipe's CPU do so quietly, and the writer still sees the reader go.
 { "$PROGRAM" generate - -n 3000000 | "$PROGRAM" check - > summary; } 2> messages
 grep -q '^raw trace, 3000000 accesses' summary
