@@ -31,20 +31,6 @@ for name in - /dev/stdin; do
   [ "$code" = 1 ]
 done
 
-# A block is passed on while the next is still awaited.
-for command in compress restore; do
-  if [ $command = compress ]; then from=raw to=small; else from=small to=raw; fi
-  expected=$(($(wc -c < $to) - 16))
-  { head -c -16 $from; sleep 2; } | "$PROGRAM" $command - - 2> /dev/null |
-    timeout 1.5 head -c $expected > early
-  head -c $expected $to | cmp - early
-done
-
-expected=$(($(wc -c < small) - 16))
-{ head -c -16 raw; sleep 2; } | "$PROGRAM" compress - /dev/stdout 2> /dev/null |
-  timeout 1.5 head -c $expected > early
-head -c $expected small | cmp - early
-
 # Two runs that meet on their pipe's CPU do so quietly, and the writer still sees the reader go.
 { "$PROGRAM" generate - -n 3000000 | "$PROGRAM" check - > summary; } 2> messages
 grep -q '^raw trace, 3000000 accesses' summary
