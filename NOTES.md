@@ -16,8 +16,8 @@
 - `compress` refuses a trace that's already compressed, and `restore` one that's raw. Every command refuses an output that is its input's file, whether by a name, a link or a redirected stream. These exit with 2.
 - Nothing may follow a trace's end, so two traces that are joined with `cat` are refused.
 - When the output is a pipe, the sound blocks before any damage have already been sent. The end isn't marked, so the next reader refuses the stream.
-- A reader that closes the output pipe early is a failure to write, which exits with 3. If the output was named by a path such as /dev/stdout, SIGPIPE may end the run instead.
-- Standard output gets each block without waiting for more input.
+- A reader that closes the output pipe early is a failure to write, which exits with 3.
+- An output that's named `-`, or is a pipe by any name, gets each block without waiting for more input.
 - SIGINT, SIGTERM and SIGHUP stop a run at once, whatever it's waiting for, and remove the unfinished output file. Another signal or a power loss can leave it, under a hidden name beside the output, until the next run that saves that output.
 - The same workload and seed give the same trace, and a shorter trace is the start of a longer one.
 - The predictor carries on from block to block, so a compressed trace can only be read from its start.

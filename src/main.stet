@@ -78,9 +78,10 @@ fn convert(input: cli.FileOrDash, output: cli.FileOrDash, format: Format) {
   trace = open_input(input.path(), output.path())
   if trace.format == format { fail Mistake.already(format) }
 
+  destination = destination_of(output.path())
   cores.each(3, stage => match stage {
-    0 => writing.save(destination_of(output.path()))
-    1 => send_converted(format, is_printed: output.path() is none)
+    0 => writing.save(destination)
+    1 => send_converted(format, is_awaited: destination is :standard_output | :pipe(_))
     else => send_input(input, trace)
   })
 }
@@ -92,13 +93,13 @@ fn send_input(input: cli.FileOrDash, trace: Input) {
   )
 }
 
-fn send_converted(to: Format, is_printed: Bool) {
+fn send_converted(to: Format, is_awaited: Bool) {
   var reader = Reader.new()
   writing.send_trace(to, (edit output) => conveyor.each_batch(:incoming, batch => {
     reader.each_block(batch, records => output.add_block(records))
 
     // The next program in a pipeline gets what there is, while this one waits for more.
-    if is_printed and conveyor.is_idle(:incoming) { output.flush() }
+    if is_awaited and conveyor.is_idle(:incoming) { output.flush() }
   }))
 }
 

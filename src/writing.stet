@@ -69,19 +69,26 @@ pub fn destination_of(path: Path?) -> Destination {
   name = path else return :standard_output
   stat = io.stat(name) catch _ { none }  // If it can't be looked at, saving will say why.
   match stat?.kind else :file {
-    :pipe | :socket => :pipe(name)
+    :pipe | :socket => if is_standard_output(name) { :standard_output } else { :pipe(name) }
     :char_device => :device(name)
     :file | :folder | :link | :block_device | :unknown => :file(name)
   }
+}
+
+fn is_standard_output(path: Path) -> Bool {
+  io.is_same_file(path, "/dev/stdout") catch _ { false }
 }
 
 // Writes what's sent on the outgoing belt.
 pub fn save(destination: Destination) {
   match destination {
     :standard_output => write_in_order("/dev/stdout", bytes => io.write_stdout(bytes))
+    :pipe(path) => {
+      pipe = file_changes.create(path)  // `save_or_print` would hold bytes back in its buffer.
+      write_in_order(path, bytes => pipe.add(bytes))
+    }
     :file(path) if is_plain_file(path) => save_file(path)
-    :file(path) | :pipe(path) | :device(path) =>
-      io.save_or_print(path, add => write_in_order(path, add))
+    :file(path) | :device(path) => io.save_or_print(path, add => write_in_order(path, add))
   }
 }
 
