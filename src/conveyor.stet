@@ -97,6 +97,9 @@ pub fn is_idle(belt: Belt) -> Bool { not Conveyor.has_arrival(belt) }
 
 // Visits each batch that's sent on the belt, and then fails if its sender did.
 pub fn each_batch<E>(belt: Belt, visit: fn(Batch) fails E) {
+  // Neither a failure nor a cancel can pass for the sender's having finished.
+  claim if succeeds { last Conveyor.next_arrival returned some(:ending(:finished)) }
+
   loop {
     stop_if_interrupted()
     match take arrived.derive(Int(belt)).wait_for_item(() => Conveyor.next_arrival(belt)) {

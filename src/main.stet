@@ -94,6 +94,9 @@ fn send_input(input: cli.FileOrDash, trace: Input) {
 }
 
 fn send_converted(to: Format, is_awaited: Bool) {
+  // The output is only marked as whole once all of the input has been read and found sound.
+  claim before trace_file.Writer.finish(_, _) { conveyor.each_batch returned _ }
+
   var reader = Reader.new()
   writing.send_trace(to, (edit output) => conveyor.each_batch(:incoming, batch => {
     reader.each_block(batch, records => output.add_block(records))

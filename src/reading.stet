@@ -146,10 +146,20 @@ fn read_standard_input(edit into: [u8]) -> Size {
 
 // Sends every block on the incoming belt. It only succeeds if the file ends where it should.
 pub fn Input.send_blocks(self) {
+  // It has sent the block that marks the end, and then found nothing more to read.
+  claim if succeeds {
+    last conveyor.send(_, sent) returned _ and sent.headers.any(header => header.is_end())
+  }
+
+  claim if succeeds { last Cursor.read returned 0 }
+
   var splitter = Splitter { cursor: @start, chain: Chain.new(@format) }
   while not splitter.has_ended {
     // Whatever was read past the last batch has been put back.
     invariant splitter.offset == splitter.cursor.used()
+    invariant if splitter.has_ended {
+      last conveyor.send(_, sent) returned _ and sent.headers.any(header => header.is_end())
+    }
 
     var batch = conveyor.next_empty(:incoming)
     splitter.fill(@source, edit batch) catch Problem(problem) {
