@@ -97,6 +97,14 @@ test "a wrong command line exits with 2, and a missing file with 3" with scenari
   })
 }
 
+test "generate writes the processor's trace for the workload and the seed" with scenarios {
+  (workload, seed) = (each(Workload.all), each(0, 7, u64.max_value()))
+  with_tool(() => {
+    expect run_command("generate raw -w {workload} --seed {seed} -n 50") == CommandResult {}
+    expect read_file_bytes("raw") == file_of(:raw, [generated(workload, seed, 50)])
+  })
+}
+
 test "generate writes exactly the accesses that were asked for" with scenarios {
   count = each(0, 1, max_count, max_count + 1)
   with_tool(() => {

@@ -50,3 +50,13 @@ exec 3>&-
 code=0
 "$PROGRAM" generate - -n 1 | "$PROGRAM" check - > /dev/full 2> message || code=$?
 [ "$code" = 3 ]
+
+# So is a trace that couldn't be written.
+for command in "generate -n 300000" "compress raw" "restore small"; do
+  for output in /dev/full /dev/stdout -; do
+    code=0
+    "$PROGRAM" $command $output > /dev/full 2> message || code=$?
+    [ "$code" = 3 ] || { echo "$command $output: exit code $code"; exit 1; }
+    grep -q 'the disk is full' message
+  done
+done
