@@ -2,12 +2,13 @@
 
 ## Open questions
 - The spec doesn't say what an access holds. Here it's a 32-bit instruction word, whose lowest bit marks a store, and a 64-bit address. Do experiments also need the access's width or its time?
+- Will other programs write raw traces? The spec's speed is met for the full blocks that mtrace writes. Blocks are never merged, so a trace with one access in each runs at about 5 million a second, and hardly shrinks. Merging them would mend that, but `restore` would then give back the same accesses, and not the same bytes.
 
 ## Rules that must always hold
 1. Every access comes back exactly and in order, however random the trace is.
 2. The encoder and the decoder hold the same predictor state after each record.
 3. A damaged or truncated file is refused, and never crashes the program.
-4. A run that fails never leaves output that passes for a whole trace, and never harms its input.
+4. A run that fails never leaves part of a trace that passes for the whole, and never harms its input.
 5. Memory doesn't grow with the trace, and tens of millions of accesses go through each second.
 6. Loops, sweeps and pointer chases shrink a lot, and no trace grows by more than a few bytes a block.
 7. A file that an earlier build saved still opens, and has the same accesses.
@@ -19,5 +20,7 @@
 - A reader that closes the output pipe early is a failure to write, which exits with 3.
 - An output that's named `-`, or is a pipe by any name, gets each block without waiting for more input.
 - SIGINT, SIGTERM and SIGHUP stop a run at once, whatever it's waiting for, and remove the unfinished output file. Another signal or a power loss can leave it, under a hidden name beside the output, until the next run that saves that output.
+- If a signal or a failure to sync the folder comes just after the output has been replaced, the run fails, but the whole new file stays.
+- An input file is read up to the size that it had when it was opened. If it shrinks meanwhile, that's a failure to read, which exits with 3.
 - The same workload and seed give the same trace, and a shorter trace is the start of a longer one.
 - The predictor carries on from block to block, so a compressed trace can only be read from its start.

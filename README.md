@@ -13,7 +13,7 @@ Build it with `stet release -o out/mtrace`, and put out/ on your PATH.
     mtrace generate - -n 1000000000 | mtrace compress - billion.mtz
     mtrace restore billion.mtz - | mtrace check -
 
-An output file is replaced, but only once the whole run has succeeded. The exit code is 1 if the input is damaged, truncated or not a trace, 2 for a wrong command line, and 3 if reading or writing fails.
+An output file is replaced, but only once the whole new trace is on the disk. The exit code is 1 if the input is damaged, truncated or not a trace, 2 for a wrong command line, and 3 if reading or writing fails.
 
 ## Size and speed
 These are for 100 million accesses, which take 1.2 GB raw. Each time is the best of three, on four virtual CPUs of a shared Xeon, with the input cached. Generating and compressing save a file, and include its sync. Restoring writes to a pipe that `cat` reads, and the pipe alone takes 0.4 to 0.6 s.
@@ -44,11 +44,16 @@ The claims stand beside the code, and their lemmas are in src/proofs/.
 
 **Cutting a file into blocks**
 - However the input's bytes arrive, each batch has the next of them, with none lost or repeated, and lists the blocks that begin there. It takes nothing after the block that marks the end. That the bytes which arrive are the input's own is proved for a regular file that doesn't change, and only tested for a pipe.
-- A batch is refused if any one byte of a block's header or payload has changed, wherever the block comes in it. The cutting itself never refuses a block that has all arrived with a sound header.
+- No batch that's accepted has a block in which one byte of the header or payload has changed. That none of such a block's accesses are passed on first is only tested. The cutting itself never refuses a block that has all arrived with a sound header.
 - No bytes can crash src/reading.stet or src/trace_file.stet, short of an input of 2^63 bytes.
 - No file can make a batch hold more than 400 KB, or list more headers than fit in that.
 
-**Where the proofs stop:** each is about one block or one batch. The loops that send every batch from thread to thread in order, and insist on the end of the file, are only tested. So are writing the output, the processor and the command line.
+**The end of a file**
+- Reading only succeeds once it has sent the block that marks the end, and a further read has given nothing.
+- A thread only takes its batches to be complete if it gets word that their sender finished, and never after a failure or a cancel.
+- `compress` and `restore` only mark their output as whole once they've had that word.
+
+**Where the proofs stop:** each is about one block, one batch or one thread. That every batch goes from thread to thread in order, and that a sender only says it finished if it did, are only tested. So are writing the output, the processor and the command line.
 
 **Checked on every run:** each restored block has to match the checksum of the original accesses.
 
@@ -58,6 +63,8 @@ The claims stand beside the code, and their lemmas are in src/proofs/.
 - The processor makes the same traces as a slow, plain one.
 - Whole files are refused if they're cut short or changed at any byte, have more after their end, or have blocks dropped, repeated or moved. The checksums catch accidents, and not forgery.
 - A kill, a power loss or a failing disk leaves the old output file or the whole new one.
+- A run never changes its input, however the two files are named or redirected.
+- An output pipe behaves the same by any name, and a signal stops a run that's waiting for one.
 - The threads keep the blocks in order, and report the first damage in a file.
 - Memory stays under 32 MB, and is within 5 MB for a trace that's 15 times as long, even with a slow reader or tiny blocks. test/memory.sh is skipped where GNU time or python3 is missing.
 - How much each workload shrinks.
