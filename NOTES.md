@@ -2,7 +2,7 @@
 
 ## Open questions
 - The spec doesn't say what an access holds. Here it's a 32-bit instruction word, whose lowest bit marks a store, and a 64-bit address. Do experiments also need the access's width or its time?
-- Will other programs write raw traces? The spec's speed is met for the full blocks that mtrace writes. Blocks are never merged, so a trace with one access in each runs at about 5 million a second, and hardly shrinks. Merging them would mend that, but `restore` would then give back the same accesses, and not the same bytes.
+- Will other programs write raw traces? The spec's speed relies on large blocks, such as mtrace writes. Blocks are never merged, so a trace with one access in each runs at about 4 million a second, and hardly shrinks. Merging them would mend that, but `restore` would then give back the same accesses, and not the same bytes.
 
 ## Rules that must always hold
 1. Every access comes back exactly and in order, however random the trace is.
