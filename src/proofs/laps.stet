@@ -161,7 +161,6 @@ proof fn lap_step(now: Predictor, lap: [Step], at: Int) {
   claim next.is_in_lap(lap, if at + 1 == lap.size { 0 } else { at + 1 })
 
   unfold now.is_in_lap(lap, at)
-  prove now.names(step)
 }
 
 // ## A whole lap whose steps have their own sites
@@ -508,6 +507,8 @@ proof fn chased_lap(
 
   prove now.sites[lap[0].site].address == node.address
   prove now.guess_for(lap[0], now.previous.address) == addresses[0]
+
+  // The later steps are at offsets from the node, so each is guessed from the one before it.
   prove every at in 1..lap.size { now.guess_for(lap[at], addresses[at - 1]) == addresses[at] }
   lap_moves_sites(now, lap, addresses, lap.size)
   prove every at in 0..lap.size { next.sites[lap[at].site].stride == stride }
