@@ -19,7 +19,7 @@
 - When the output is a pipe, the sound blocks before any damage have already been sent. The end isn't marked, so the next reader refuses the stream.
 - A reader that closes the output pipe early is a failure to write, which exits with 3.
 - An output that's named `-`, or is a pipe by any name, gets each block without waiting for more input.
-- SIGINT, SIGTERM and SIGHUP stop a run at once, whatever it's waiting for, and remove the unfinished output file. Another signal or a power loss can leave it, under a hidden name beside the output, until the next run that saves that output.
+- SIGINT, SIGTERM and SIGHUP stop a run, even one that's waiting for a pipe, and remove the unfinished output file. Another signal or a power loss can leave it, under a hidden name beside the output, until the next run that saves that output.
 - If a signal or a failure to sync the folder comes just after the output has been replaced, the run fails, but the whole new file stays.
 - An input file is read up to the size that it had when it was opened. If it shrinks meanwhile, that's a failure to read, which exits with 3.
 - The same workload and seed give the same trace, and a shorter trace is the start of a longer one.
