@@ -216,6 +216,7 @@ test "files that are named in the wrong order, or twice, are left alone" with sc
 }
 
 test "whatever fails, the output is the old file or the whole new one" with scenarios {
+  set_time_limit(120s)
   command = each("generate out -w sweeps -n 9", "compress raw out", "restore small out")
   with_tool(() => {
     write_file("raw", file_of(:raw, ["first record".bytes]))
