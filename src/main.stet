@@ -2,7 +2,6 @@
 
 import cli
 import cores
-import crc
 import io
 import sockets
 import ./access { record_size }
@@ -12,6 +11,7 @@ import ./framing { Format, Records, max_count }
 import ./reading { Input }
 import ./pipes
 import ./processor { Processor, Workload }
+import ./summary { Summary }
 import ./trace_file { Reader }
 import ./writing { destination_of }
 
@@ -115,13 +115,12 @@ fn check(input: cli.FileOrDash) {
 }
 
 fn print_summary(format: Format) {
-  var count = 0, checksum = u64(0), reader = Reader.new()
+  var total = Summary {}, reader = Reader.new()
   conveyor.each_batch(:incoming, batch => reader.each_block(batch, records => {
-    count += records.count()
-    checksum = crc.crc64(checksum, records.bytes)
+    total = total.after(records.bytes)
   }))
 
-  io.write_stdout("{format} trace, {count} accesses, checksum {checksum.hex(16)}\n")
+  io.write_stdout("{format} trace, {total}\n")
 }
 
 fn run(command: Command) {
