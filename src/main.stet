@@ -12,16 +12,18 @@ import ./reading { Input }
 import ./pipes
 import ./processor { Processor, Workload }
 import ./summary { Summary }
+import ./text_file
 import ./trace_file { Reader }
-import ./writing { destination_of }
+import ./writing { Form, destination_of }
 
-// Generates, compresses, restores and checks memory traces. A file that's named - is standard input
-// or output.
+// Generates, compresses, restores, checks and dumps memory traces. A file that's named - is
+// standard input or output.
 type Command =
   | generate(output: cli.FileOrDash, Generate)  // run the processor, and write its raw trace
   | compress(input: cli.FileOrDash, output: cli.FileOrDash)  // compress a raw trace
   | restore(input: cli.FileOrDash, output: cli.FileOrDash)  // restore a compressed trace
   | check(input: cli.FileOrDash)  // verify a trace, and print its length and checksum
+  | dump(input: cli.FileOrDash, output: cli.FileOrDash)  // write a trace's accesses as text
 
 data Generate {
   accesses: Size = 1_000_000,   // how many accesses to write
@@ -42,7 +44,7 @@ fn generate(output: cli.FileOrDash, options: Generate) {
 fn send_generated(options: Generate) {
   var processor = Processor.new(options.workload, options.seed)
   var records = List.filled(max_count * record_size, u8(0))
-  writing.send_trace(:raw, (edit output) => {
+  writing.send_trace(:blocks(:raw), (edit output) => {
     for done in 0..options.accesses by max_count {
       size = min(options.accesses - done, max_count) * record_size
       processor.fill(edit records[..size])
@@ -73,15 +75,15 @@ fn open_input(input: Path?, output: Path?) -> Input {
   Input.open(input)
 }
 
-// Rewrites a trace in the other format, with the same blocks.
-fn convert(input: cli.FileOrDash, output: cli.FileOrDash, format: Format) {
+// Rewrites a trace in another form, with the same blocks.
+fn convert(input: cli.FileOrDash, output: cli.FileOrDash, form: Form) {
   trace = open_input(input.path(), output.path())
-  if trace.format == format { fail Mistake.already(format) }
+  if form == :blocks(trace.format) { fail Mistake.already(trace.format) }
 
   destination = destination_of(output.path())
   cores.each(3, stage => match stage {
     0 => writing.save(destination)
-    1 => send_converted(format, is_awaited: destination is :standard_output | :pipe(_))
+    1 => send_converted(form, is_awaited: destination is :standard_output | :pipe(_))
     else => send_input(input, trace)
   })
 }
@@ -93,9 +95,10 @@ fn send_input(input: cli.FileOrDash, trace: Input) {
   )
 }
 
-fn send_converted(to: Format, is_awaited: Bool) {
+fn send_converted(to: Form, is_awaited: Bool) {
   // The output is only marked as whole once all of the input has been read and found sound.
   claim before trace_file.Writer.finish(_, _) { conveyor.each_batch returned _ }
+  claim before text_file.Writer.finish(_, _) { conveyor.each_batch returned _ }
 
   var reader = Reader.new()
   writing.send_trace(to, (edit output) => conveyor.each_batch(:incoming, batch => {
@@ -127,9 +130,10 @@ fn run(command: Command) {
   with Conveyor = Belts.new() {
     match command {
       :generate(output, options) => generate(output, options)
-      :compress(input, output) => convert(input, output, :compressed)
-      :restore(input, output) => convert(input, output, :raw)
+      :compress(input, output) => convert(input, output, :blocks(:compressed))
+      :restore(input, output) => convert(input, output, :blocks(:raw))
       :check(input) => check(input)
+      :dump(input, output) => convert(input, output, :text)
     }
   }
 }
@@ -151,7 +155,7 @@ fn exit_code_of(command: Command) -> u8 {
 
 fn Command.saves_file(self) -> Bool {
   match self {
-    :generate(output, _) | :compress(_, output) | :restore(_, output) =>
+    :generate(output, _) | :compress(_, output) | :restore(_, output) | :dump(_, output) =>
       destination_of(output.path()) is :file(_)
     :check(_) => false
   }

@@ -3,6 +3,8 @@ import crc
 import server/scenarios {
   CommandResult, check_all_or_nothing, read_file_bytes, run_command, write_file,
 }
+import ./access { Access }
+import ./plain_text { dump_of }
 import ./samples { Step, accesses_of, generated, records_of }
 import ./framing { Format, header_size, signature_size }
 
@@ -181,7 +183,8 @@ test "of two damaged blocks, the refusal names the first, however far in it is" 
 }
 
 test "a damaged input leaves the output as it was" with scenarios {
-  (command, format) = each(("compress", Format.raw), ("restore", Format.compressed))
+  (command, format) =
+    each(("compress", Format.raw), ("restore", Format.compressed), ("dump", Format.compressed))
   file = file_of(format, [generated(:loops, 1, 50), generated(:chases, 1, 50)])
   damaged = each(copy file[..file.size - 1], with_byte(file, 99, ~file[99]), file + [0])
   with_tool(() => {
@@ -255,5 +258,63 @@ test "a saved file is restored to an earlier build's raw file, which still opens
     expect read_file_bytes("raw").map(raw => crc.crc32(0, raw)) == 0x1045_5551
     expect run_command("check raw").stdout
       == "raw trace, 40000 accesses, checksum ffc54a96fa5dabcd\n"
+  })
+}
+
+// ## Text
+
+const example_accesses = [
+  Access { instruction: 0x40_0000, address: 0x5500_1002_8fc0 },
+  Access { instruction: 0x40_000d, address: 0x5500_4002_dc80 },
+]
+
+const example_dump = """
+  # mtrace text
+  00400000 R 0000550010028fc0
+  0040000c W 000055004002dc80
+  # end, 2 accesses, checksum 3c5416162e2c2eb4
+
+  """
+
+test "dump writes a heading, a line for each access and what check prints" with scenarios {
+  format = each(Format.all)
+  with_tool(() => {
+    expect run_command("dump - -", input: file_of(format, [records_of(example_accesses)]))
+      == CommandResult { stdout: example_dump }
+    expect run_command("dump - -", input: file_of(format, [])).stdout
+      == "# mtrace text\n# end, 0 accesses, checksum 0000000000000000\n"
+    expect run_command("dump - -", input: file_of(format, ["first record".bytes])).stdout
+      .contains("\n# end, 1 accesses, checksum ")
+  })
+}
+
+test "any trace is dumped as the plain version dumps it" (format: Format, steps: List<List<Step>>)
+    with scenarios {
+  blocks = steps.map(each => accesses_of(each)).filter(block => block.size > 0)
+  records = blocks.map(block => records_of(block))
+  with_tool(() => {
+    write_file("trace", file_of(format, records.map(block => block[..])))
+    expect run_command("dump trace text") == CommandResult {}
+    expect read_file_bytes("text") == dump_of(blocks.flatten()).into_bytes()
+  })
+}
+
+test "a damaged trace's dump has the sound blocks, and no closing line" with scenarios {
+  file = file_of(each(Format.all), example_accesses.map(one => records_of([one])).map(it => it[..]))
+  last = file.size - header_size - 1
+  (damaged, sound) =
+    each((with_byte(file, last, ~file[last]), 1), (copy file[..file.size - 1], 2), (file + [0], 2))
+
+  with_tool(() => {
+    result = run_command("dump - -", input: damaged)
+    expect result.exit_code == 1 and result.stdout.lines() == example_dump.lines()[..1 + sound]
+  })
+}
+
+test "to the commands that read traces, text isn't one" with scenarios {
+  command = each("check -", "compress - out", "restore - out", "dump - out")
+  with_tool(() => {
+    expect run_command(command, input: example_dump)
+      == refusal("it doesn't begin like a trace (at byte 0)")
   })
 }

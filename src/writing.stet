@@ -8,7 +8,8 @@ import ./conveyor { Interrupted }
 import ./damage { Damaged }
 import ./framing { Format, Records }
 import ./pipes
-import ./trace_file { Writer }
+import ./text_file
+import ./trace_file
 
 // A file takes writes fastest if they begin and end at round offsets.
 const batch_size = 384 * 1024
@@ -35,11 +36,36 @@ fn Gatherer.flush(edit self) {
   if @batch.take() is some(batch) { conveyor.send(:outgoing, batch) }
 }
 
+// How a trace is written: as blocks in one of their formats, or as a dump.
+pub type Form = blocks(Format) | text
+
+type Writer = blocks(trace_file.Writer) | text(text_file.Writer)
+
 pub type Output { writer: Writer, gatherer: Gatherer }
+
+fn Output.start(form: Form) -> Output {
+  var gatherer = Gatherer {}
+  writer: Writer = match form {
+    :blocks(format) => :blocks(trace_file.Writer.start(format, piece => gatherer.add(piece)))
+    :text => :text(text_file.Writer.start(piece => gatherer.add(piece)))
+  }
+
+  Output { writer, gatherer }
+}
 
 pub fn Output.add_block(edit self, records: Records) {
   conveyor.stop_if_interrupted()
-  @writer.add_block(records, piece => @gatherer.add(piece))
+  match edit @writer {
+    :blocks(writer) => writer.add_block(records, piece => @gatherer.add(piece))
+    :text(writer) => writer.add_block(records, piece => @gatherer.add(piece))
+  }
+}
+
+fn Output.finish(edit self) {
+  match edit @writer {
+    :blocks(writer) => writer.finish(piece => @gatherer.add(piece))
+    :text(writer) => writer.finish(piece => @gatherer.add(piece))
+  }
 }
 
 // Sends the blocks so far, without waiting for their batch to fill.
@@ -47,16 +73,15 @@ pub fn Output.flush(edit self) { @gatherer.flush() }
 
 // Sends a trace that has the blocks that `fill` adds. If it fails, those are still sent, but the
 // end isn't marked.
-pub fn send_trace(format: Format, fill: fn(edit Output) fails Damaged | io.Error | Interrupted) {
+pub fn send_trace(form: Form, fill: fn(edit Output) fails Damaged | io.Error | Interrupted) {
   conveyor.feed(:outgoing, () => {
-    var gatherer = Gatherer {}
-    var output = Output { writer: Writer.start(format, piece => gatherer.add(piece)), gatherer }
+    var output = Output.start(form)
     fill(edit output) catch failure {
       output.flush()
       fail failure
     }
 
-    output.writer.finish(piece => output.gatherer.add(piece))
+    output.finish()
     output.flush()
   })
 }
