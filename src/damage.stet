@@ -17,3 +17,14 @@ pub data Damaged { problem: Problem, offset: Int }
 pub Damaged is Shown {
   fn text(self) -> LogLine { "{@problem.message} (at byte {@offset})" }
 }
+
+// The reasons for which a text is refused.
+pub table Flaw          | message: LogLine {
+  wrong_fields          | "it doesn't have exactly three fields"
+  instruction_not_hex   | "the instruction's address isn't a hex number"
+  instruction_too_large | "the instruction's address doesn't fit in 32 bits"
+  instruction_odd       | "the instruction's address is odd"
+  wrong_kind            | "the second field isn't R or W"
+  address_not_hex       | "the address accessed isn't a hex number"
+  address_too_large     | "the address accessed doesn't fit in 64 bits"
+}
