@@ -87,3 +87,30 @@ pub fn styled(access: Access, style: Style) -> Text {
   line.add(style.margins[1]?.text else "")
   line
 }
+
+// A refusal has the number of the line that's at fault, if one is.
+pub type Verdict = imported(List<Access>) | refused(line: Int?)
+
+pub fn verdict_on(text: [u8]) -> Verdict {
+  parts = text.split('\n').list()
+  var accesses = List<Access>(), is_dump = false, is_closed = false
+  for index, part in parts[..parts.size - 1] {
+    line = part.strip_suffix("\r") else part
+    if is_closed or line.size > 4096 { return :refused(index + 1) }
+    if index == 0 and line == "# mtrace text".bytes { is_dump = true }
+    if is_dump and line.starts_with("# end,") {
+      if line != closing_line_of(accesses).bytes { return :refused(index + 1) }
+      is_closed = true
+    }
+
+    match meaning_of(line) {
+      :access(found) => accesses.push(found)
+      :skipped => {}
+      :refused => return :refused(index + 1)
+    }
+  }
+
+  if not parts[parts.size - 1].is_empty() { return :refused(parts.size) }
+  if is_dump and not is_closed or not is_dump and accesses.is_empty() { return :refused(none) }
+  :imported(accesses)
+}

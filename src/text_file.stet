@@ -1,15 +1,19 @@
-// Turns records into text. README.md describes the text. It works a block at a time, so that memory
-// doesn't grow with the trace.
+// Turns records into text, and text into records. README.md describes the text. It works a block at
+// a time, so that memory doesn't grow with the trace.
 
 must only panic explicitly
 
-import ./access
-import ./framing { Records }
+import ./access { record_size }
+import ./damage { BadText, Flaw }
+import ./framing { Count, Records, max_count }
 import ./lines { written_size }
 import ./summary { Summary }
 
 const heading = "# mtrace text"
 const closing_prefix = "# end,"
+
+// This leaves out the line's ending.
+const max_line_size = 4096
 
 fn closing_line(total: Summary) -> Text { "{closing_prefix} {total}" }
 
@@ -39,3 +43,99 @@ pub fn Writer.add_block<E>(edit self, records: Records, add: fn([u8]) fails E) {
 
 // Marks the end. Until then, the output can't be imported.
 pub fn Writer.finish<E>(self, add: fn([u8]) fails E) { add("{closing_line(@total)}\n") }
+
+// What the lines so far have shown the text to be.
+type Stage = no_lines | no_heading | open_dump | closed_dump
+
+// `partial` is the start of a line whose end is yet to come. `block` has `count` records that are
+// yet to be passed on, and `total` sums up those that have been.
+pub type Reader {
+  stage: Stage = :no_lines,
+  line_number: Int = 1,
+  partial: List<u8> = [],
+  block: Box<[u8; max_count * record_size]> = Box.of([u8(0); max_count * record_size]),
+  count: Count = 0,
+  total: Summary = Summary {},
+}
+  claim @count < max_count
+  // No text can make it keep more than a line and its carriage return.
+  claim @partial.size <= max_line_size + 1
+
+pub fn Reader.new() -> Reader { Reader {} }
+
+// Reads the text's next bytes, and passes on each block that they complete.
+pub fn Reader.add<E>(edit self, bytes: [u8], visit: fn(Records) fails E) {
+  var rest = bytes
+  while not rest.is_empty() {
+    if @stage is :closed_dump { fail @refusal(:after_closing_line) }
+
+    end = rest.find('\n') else return @keep(rest)
+    if @partial.is_empty() {
+      @read_line(rest[..end], visit)
+    } else {
+      @read_line(replace(edit @partial, []) + rest[..end], visit)
+    }
+
+    rest = rest[end + 1..]
+  }
+}
+
+// Keeps these bytes until their line ends, unless it's already too long.
+fn Reader.keep(edit self, bytes: [u8]) {
+  partial = replace(edit @partial, []) + bytes
+  if without_return(partial).size > max_line_size { fail @refusal(:too_long) }
+  @partial = partial
+}
+
+// Passes on the last block, if the text may end here.
+pub fn Reader.finish<E>(edit self, visit: fn(Records) fails E) {
+  if not @partial.is_empty() { fail @refusal(:no_line_feed) }
+
+  match @stage {
+    :closed_dump => {}
+    :open_dump => fail BadText { flaw: :no_closing_line, line: none }
+    :no_lines | :no_heading => {
+      if @count == 0 and @total.count == 0 { fail BadText { flaw: :no_accesses, line: none } }
+      @pass_on(@count, visit)
+    }
+  }
+}
+
+fn Reader.refusal(self, flaw: Flaw) -> BadText { BadText { flaw, line: @line_number } }
+
+fn without_return(line: [u8]) -> [u8] { line.strip_suffix("\r") else line }
+
+// Reads all of a line that comes before its line feed.
+fn Reader.read_line<E>(edit self, bytes: [u8], visit: fn(Records) fails E) {
+  line = without_return(bytes)
+  if line.size > max_line_size { fail @refusal(:too_long) }
+
+  if @stage is :no_lines {
+    @stage = if line == heading.bytes { :open_dump } else { :no_heading }
+  }
+
+  found = lines.parse(line) catch flaw { fail @refusal(flaw) }
+  if found is some(next) {
+    next.store(edit @block[..], @count)
+    if @count + 1 < max_count { @count += 1 } else { @pass_on(max_count, visit) }
+  } else if @stage is :open_dump and line.starts_with(closing_prefix) {
+    if line != closing_line(@total.after(@block[..@count * record_size])).bytes {
+      fail @refusal(:wrong_closing_line)
+    }
+
+    @stage = :closed_dump
+    @pass_on(@count, visit)
+  }
+
+  @line_number += 1
+}
+
+// Passes on the first `count` records as a block, unless there are none, and begins the next.
+fn Reader.pass_on<E>(edit self, count: Count, visit: fn(Records) fails E) {
+  if count == 0 { return }
+
+  bytes = @block[..count * record_size]
+  @total = @total.after(bytes)
+  @count = 0
+  visit(Records { bytes })
+}
