@@ -1,4 +1,4 @@
-// A part of a trace file, on its way from one thread to the next.
+// A part of a trace file or a text, on its way from one thread to the next.
 
 must not panic
 
@@ -7,8 +7,9 @@ import ./framing { Header, header_size, size_of_blocks }
 // This is a little more than two of the largest blocks.
 const max_size = 400 * 1024
 
-// The first `size` bytes are the part. A reader sends whole blocks, and lists their headers, which
-// it has verified. A sender makes `bytes` as long as it needs, and it then stays that long.
+// The first `size` bytes are the part. A trace's reader sends whole blocks, and lists their
+// headers, which it has verified. A sender makes `bytes` as long as it needs, and it then stays
+// that long.
 pub type Batch {
   pub readonly bytes: List<u8> = [],
   pub readonly size: Size = 0,
@@ -52,6 +53,13 @@ pub inline fn Batch.add_block(edit self, header: Header) {
 
   @headers.push(header)
   @size += header.block_size()
+}
+
+// Takes in so many of the bytes that come next in `bytes`, which aren't blocks.
+pub fn Batch.add_text(edit self, size: Size) {
+  require size <= @bytes.size - @size
+
+  @size += size
 }
 
 // Adds as much of the piece as fits in a batch of this size, and returns how much that was.

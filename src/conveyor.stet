@@ -7,7 +7,7 @@
 import io
 import tasks
 import ./batch { Batch }
-import ./damage { Damaged }
+import ./damage { BadText, Damaged }
 
 const batches_per_belt = 3
 
@@ -16,7 +16,7 @@ pub type Belt = incoming | outgoing
 // The work was canceled, by a signal or by a failure on another thread.
 pub data Interrupted {}
 
-type Ending = finished | damaged(Damaged) | failed(io.Error)
+type Ending = finished | damaged(Damaged) | bad_text(BadText) | failed(io.Error)
 type Arrival = batch(Batch) | ending(Ending)
 
 type BeltState {
@@ -62,13 +62,14 @@ pub fn stop_if_interrupted() {
 }
 
 // Runs `work`, which sends batches on the belt, and then sends word of how it ended.
-pub fn feed(belt: Belt, work: fn() fails Damaged | io.Error | Interrupted) {
+pub fn feed(belt: Belt, work: fn() fails Damaged | BadText | io.Error | Interrupted) {
   ending: Ending = {
     work()
     :finished
   } catch failure {
     match failure {
       Damaged(damaged) => :damaged(damaged)
+      BadText(bad) => :bad_text(bad)
       io.Error(error) => :failed(error)
       Interrupted(interrupted) => fail interrupted
     }
@@ -109,6 +110,7 @@ pub fn each_batch<E>(belt: Belt, visit: fn(Batch) fails E) {
       }
       :ok(:ending(:finished)) => return
       :ok(:ending(:damaged(damaged))) => fail damaged
+      :ok(:ending(:bad_text(bad))) => fail bad
       :ok(:ending(:failed(error))) => fail error
       :not_yet | :done => fail Interrupted {}
     }

@@ -6,9 +6,9 @@ import io
 import sockets
 import ./access { record_size }
 import ./conveyor { Belts, Conveyor, Interrupted }
-import ./damage { Damaged }
+import ./damage { BadText, Damaged }
 import ./framing { Format, Records, max_count }
-import ./reading { Input }
+import ./reading { Input, TextInput }
 import ./pipes
 import ./processor { Processor, Workload }
 import ./summary { Summary }
@@ -16,14 +16,15 @@ import ./text_file
 import ./trace_file { Reader }
 import ./writing { Form, destination_of }
 
-// Generates, compresses, restores, checks and dumps memory traces. A file that's named - is
-// standard input or output.
+// Generates, compresses, restores, checks, dumps and imports memory traces. A file that's named -
+// is standard input or output.
 type Command =
   | generate(output: cli.FileOrDash, Generate)  // run the processor, and write its raw trace
   | compress(input: cli.FileOrDash, output: cli.FileOrDash)  // compress a raw trace
   | restore(input: cli.FileOrDash, output: cli.FileOrDash)  // restore a compressed trace
   | check(input: cli.FileOrDash)  // verify a trace, and print its length and checksum
   | dump(input: cli.FileOrDash, output: cli.FileOrDash)  // write a trace's accesses as text
+  | import(input: cli.FileOrDash, output: cli.FileOrDash, Import)  // make a trace from text
 
 data Generate {
   accesses: Size = 1_000_000,   // how many accesses to write
@@ -31,8 +32,13 @@ data Generate {
   seed: u64 = 1,                // the same seed gives the same trace
 }
 
+data Import {
+  raw: Bool,  // write a raw trace, and not a compressed one
+}
+
 Command is cli.Cli
 Generate is cli.Cli { accesses as "-n --accesses", workload as "-w --workload" }
+Import is cli.Cli
 
 fn generate(output: cli.FileOrDash, options: Generate) {
   cores.each(2, stage => match stage {
@@ -64,35 +70,31 @@ fn stat_of(path: Path?, stream: Path) -> io.Stat? {
   io.stat(stream) catch _ { none }
 }
 
-// Opens the input, unless writing the output would change it. A socket or a terminal can be both,
-// since it doesn't give back what's written to it.
-fn open_input(input: Path?, output: Path?) -> Input {
+// Fails if writing the output would change the input. A socket or a terminal can be both, since it
+// doesn't give back what's written to it.
+fn protect_input(input: Path?, output: Path?) {
   (from, to) = (stat_of(input, "/dev/stdin"), stat_of(output, "/dev/stdout"))
   if from is some(source) and to is some(target) and source.is_same_file(target) {
     if source.kind is not :socket | :char_device { fail Mistake.same_file }
   }
-
-  Input.open(input)
 }
 
 // Rewrites a trace in another form, with the same blocks.
 fn convert(input: cli.FileOrDash, output: cli.FileOrDash, form: Form) {
-  trace = open_input(input.path(), output.path())
+  protect_input(input.path(), output.path())
+  trace = Input.open(input.path())
   if form == :blocks(trace.format) { fail Mistake.already(trace.format) }
 
   destination = destination_of(output.path())
   cores.each(3, stage => match stage {
     0 => writing.save(destination)
-    1 => send_converted(form, is_awaited: destination is :standard_output | :pipe(_))
-    else => send_input(input, trace)
+    1 => send_converted(form, destination.is_awaited())
+    else => send_input(input, () => trace.send_blocks())
   })
 }
 
-fn send_input(input: cli.FileOrDash, trace: Input) {
-  pipes.as_reader(
-    input.path() else "/dev/stdin",
-    () => conveyor.feed(:incoming, () => trace.send_blocks()),
-  )
+fn send_input(input: cli.FileOrDash, send: fn() fails Damaged | io.Error | Interrupted) {
+  pipes.as_reader(input.path() else "/dev/stdin", () => conveyor.feed(:incoming, () => send()))
 }
 
 fn send_converted(to: Form, is_awaited: Bool) {
@@ -109,11 +111,41 @@ fn send_converted(to: Form, is_awaited: Bool) {
   }))
 }
 
+fn import_text(input: cli.FileOrDash, output: cli.FileOrDash, options: Import) {
+  protect_input(input.path(), output.path())
+  text = TextInput.open(input.path())
+  if text.format is some(format) { fail Mistake.already(format) }
+
+  destination = destination_of(output.path())
+  cores.each(3, stage => match stage {
+    0 => writing.save(destination)
+    1 => send_imported(if options.raw { :raw } else { :compressed }, destination.is_awaited())
+    else => send_input(input, () => text.send_text())
+  })
+}
+
+fn send_imported(to: Format, is_awaited: Bool) {
+  // The output is only marked as whole once all of the text has been read, and may end there.
+  claim before text_file.Reader.finish(_, _) { conveyor.each_batch returned _ }
+  claim before trace_file.Writer.finish(_, _) { text_file.Reader.finish returned _ }
+
+  var reader = text_file.Reader.new()
+  writing.send_trace(:blocks(to), (edit output) => {
+    conveyor.each_batch(:incoming, batch => {
+      reader.add(batch.bytes[..batch.size], records => output.add_block(records))
+      if is_awaited and conveyor.is_idle(:incoming) { output.flush() }
+    })
+
+    reader.finish(records => output.add_block(records))
+  })
+}
+
 fn check(input: cli.FileOrDash) {
-  trace = open_input(input.path(), output: none)
+  protect_input(input.path(), output: none)
+  trace = Input.open(input.path())
   cores.each(2, stage => match stage {
     0 => print_summary(trace.format)
-    else => send_input(input, trace)
+    else => send_input(input, () => trace.send_blocks())
   })
 }
 
@@ -134,6 +166,7 @@ fn run(command: Command) {
       :restore(input, output) => convert(input, output, :blocks(:raw))
       :check(input) => check(input)
       :dump(input, output) => convert(input, output, :text)
+      :import(input, output, options) => import_text(input, output, options)
     }
   }
 }
@@ -142,6 +175,7 @@ fn exit_code_of(command: Command) -> u8 {
   run(command) catch failure {
     return match failure {
       Damaged(damaged) => io.report(1, "mtrace: the input is refused: {damaged}")
+      BadText(bad) => io.report(1, "mtrace: the input is refused: {bad}")
       Mistake(:already(format)) => io.report(2, "mtrace: the input is already a {format} trace")
       Mistake(:same_file) => io.report(2, "mtrace: the output would replace the input")
       Interrupted(_) => 3  // main is about to end by its signal, so this needs no message.
@@ -155,8 +189,9 @@ fn exit_code_of(command: Command) -> u8 {
 
 fn Command.saves_file(self) -> Bool {
   match self {
-    :generate(output, _) | :compress(_, output) | :restore(_, output) | :dump(_, output) =>
+    :generate(output, _) | :compress(_, output) | :restore(_, output) =>
       destination_of(output.path()) is :file(_)
+    :dump(_, output) | :import(_, output, _) => destination_of(output.path()) is :file(_)
     :check(_) => false
   }
 }

@@ -221,10 +221,12 @@ test "files that are named in the wrong order, or twice, are left alone" with sc
 
 test "whatever fails, the output is the old file or the whole new one" with scenarios {
   set_time_limit(120s)
-  command = each("generate out -w sweeps -n 9", "compress raw out", "restore small out")
+  command =
+    each("generate out -w sweeps -n 9", "compress raw out", "restore small out", "import text out")
   with_tool(() => {
     write_file("raw", file_of(:raw, ["first record".bytes]))
     write_file("small", file_of(:compressed, ["first record".bytes]))
+    write_file("text", example_dump)
     write_file("out", file_of(:raw, []))
     check_all_or_nothing(command, reads: ["check out"])
   })
@@ -316,5 +318,97 @@ test "to the commands that read traces, text isn't one" with scenarios {
   with_tool(() => {
     expect run_command(command, input: example_dump)
       == refusal("it doesn't begin like a trace (at byte 0)")
+  })
+}
+
+test "another tool's text is imported" with scenarios {
+  with_tool(() => {
+    write_file(
+      "tool.txt",
+      "# from another tool\n0x400000 R 0x550010028FC0\n\n\t0000000000400004\tw  10 \r\n"
+        + "  # end, 9 accesses\n0XFFFFFFFE W ffffffffffffffff\n0 r 0\n",
+    )
+
+    expect run_command("import tool.txt t.mtz") == CommandResult {}
+    expect run_command("dump t.mtz -").stdout == """
+      # mtrace text
+      00400000 R 0000550010028fc0
+      00400004 W 0000000000000010
+      fffffffe W ffffffffffffffff
+      00000000 R 0000000000000000
+      # end, 4 accesses, checksum a805bd27a6c16342
+
+      """
+  })
+}
+
+test "a text that's shorter than a signature is imported" with scenarios {
+  name = each("in", "-")
+  with_tool(() => {
+    write_file("in", "0 r 0\n")
+    expect run_command("import {name} out", input: "0 r 0\n") == CommandResult {}
+    expect read_file_bytes("out") == file_of(:compressed, [List.filled(record_size, u8(0))])
+  })
+}
+
+test "a refused text leaves the output as it was, and the refusal says why" with scenarios {
+  (text, reason) = each(
+    ("", "it has no accesses"),
+    ("0 R 0", "line 1: it doesn't end with a line feed"),
+    (
+      "# mtrace text\n00400000 R 0000550010028fc0\n",
+      "it's a dump that's cut short, with no closing line",
+    ),
+    (
+      example_dump.replace("dc80", "dc88"),
+      "line 4: the closing line isn't the one for the accesses above it",
+    ),
+    (example_dump.repeat(2), "line 5: nothing may follow a dump's closing line"),
+    (
+      "# a comment\n400000 R 1000\n\n400005 R 1008\n400008 X 1010\n",
+      "line 4: the instruction's address is odd",
+    ),
+    (
+      "400000 R 0ffffffffffffffff\n400004 W 10000000000000000\n",
+      "line 2: the address accessed doesn't fit in 64 bits",
+    ),
+  )
+
+  with_tool(() => {
+    expect run_command("import - t.raw --raw", input: example_dump) == CommandResult {}
+    expect run_command("import - t.raw --raw", input: text) == refusal(reason)
+    expect run_command("check t.raw").stdout == "raw trace, 2 accesses, checksum 3c5416162e2c2eb4\n"
+    expect run_command("import - new", input: text) == refusal(reason)
+    expect read_file_bytes("new") is none
+  })
+}
+
+test "import exits with 2 if it's given a trace" with scenarios {
+  format = each(Format.all)
+  with_tool(() => {
+    expect run_command("import - -", input: file_of(format, []))
+      == CommandResult { exit_code: 2, stderr: "mtrace: the input is already a {format} trace\n" }
+  })
+}
+
+test "importing a generated trace's dump gives what generate and compress gave" with scenarios {
+  (workload, count) = each((Workload.mixed, 0), (:loops, max_count), (:random, max_count + 100))
+  with_tool(() => {
+    expect run_command("generate raw -w {workload} -n {count}") == CommandResult {}
+    expect run_command("compress raw small") == CommandResult {}
+    expect run_command("dump small text") == CommandResult {}
+    expect run_command("import text back") == CommandResult {}
+    expect read_file_bytes("back") == read_file_bytes("small")
+    expect run_command("import text back --raw") == CommandResult {}
+    expect read_file_bytes("back") == read_file_bytes("raw")
+  })
+}
+
+test "whatever fails, a dump is the old file or the whole new one" with scenarios {
+  set_time_limit(120s)
+  with_tool(() => {
+    write_file("raw", file_of(:raw, ["first record".bytes]))
+    write_file("out", "old")
+    check_all_or_nothing("dump raw out")
   })
 }

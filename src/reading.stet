@@ -1,4 +1,5 @@
-// Reads a trace file into batches of whole blocks, and verifies all of it but their payloads.
+// Reads a trace file into batches of whole blocks, and verifies all of it but their payloads. A
+// text is sent on as it comes.
 
 must only panic explicitly
 
@@ -17,11 +18,14 @@ const blocks_per_read = 2
 // Small blocks are read at least this many bytes at a time.
 const least_read = 1 << 14
 
+const text_read = 1 << 18
+
 // A file that grows while it's being read ends at the size that it had when it was opened.
 type Source =
   | file(io.File, size: Int)
   | stream(io.File)  // a named pipe or a device
   | standard_input
+  | ended  // A terminal would wait for more if it were read after its end.
 
 // `fetched` counts the bytes that have come from the source. `ahead` has those that are yet to be
 // used. The claims call all that has come `received`.
@@ -40,6 +44,28 @@ pub type Input { source: Source, pub readonly format: Format, start: Cursor }
 // Opens the file, or standard input if there's no path, and reads its signature.
 pub fn Input.open(path: Path?) -> Input {
   source = open_source(path)
+  (cursor, signature) = read_signature(source)
+  format = framing.format_of(signature) else fail Damaged { problem: :not_a_trace, offset: 0 }
+  Input { source, format, start: cursor }
+}
+
+// An input that's meant to be text. It has a `format` if it begins like a trace instead.
+pub type TextInput { source: Source, pub readonly format: Format?, start: Cursor }
+  claim @start.used() == 0
+
+// Opens the file, or standard input if there's no path.
+pub fn TextInput.open(path: Path?) -> TextInput {
+  var source = open_source(path)
+  (cursor, signature) = read_signature(source)
+  if signature.size < signature_size { source = :ended }
+
+  var start = cursor
+  start.put_back(signature)
+  TextInput { source, format: framing.format_of(signature), start }
+}
+
+// Reads as many bytes as a signature has, or all of an input that's shorter.
+fn read_signature(source: Source) -> (Cursor, List<u8>) {
   var cursor = Cursor {}, signature = [u8(0); signature_size], size = 0
   while size < signature_size {
     invariant 0 <= size <= signature_size, cursor.used() == size
@@ -50,10 +76,7 @@ pub fn Input.open(path: Path?) -> Input {
     size += more
   }
 
-  format = framing.format_of(signature[..size])
-    else fail Damaged { problem: :not_a_trace, offset: 0 }
-
-  Input { source, format, start: cursor }
+  (cursor, copy signature[..size])
 }
 
 fn open_source(path: Path?) -> Source {
@@ -103,6 +126,7 @@ fn Cursor.read(edit self, source: Source, edit into: [u8]) -> Size {
         size = read_standard_input(edit into)
         return @count_as_used(into[..size])
       }
+      :ended => return 0
     }
   }
 
@@ -142,6 +166,22 @@ fn read_standard_input(edit into: [u8]) -> Size {
   }
 
   fail io.Error { path: "standard input", reason }
+}
+
+// Sends all of the text on the incoming belt.
+pub fn TextInput.send_text(self) {
+  claim if succeeds { last Cursor.read returned 0 }
+
+  var cursor = @start
+  loop {
+    var batch = conveyor.next_empty(:incoming)
+    batch.grow_to(text_read)
+    size = cursor.read(@source, edit batch.room(0, text_read))
+    if size == 0 { return }
+
+    batch.add_text(size)
+    conveyor.send(:incoming, batch)
+  }
 }
 
 // Sends every block on the incoming belt. It only succeeds if the file ends where it should.

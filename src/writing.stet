@@ -5,7 +5,7 @@ import io
 import tasks
 import ./batch { Batch }
 import ./conveyor { Interrupted }
-import ./damage { Damaged }
+import ./damage { BadText, Damaged }
 import ./framing { Format, Records }
 import ./pipes
 import ./text_file
@@ -73,7 +73,10 @@ pub fn Output.flush(edit self) { @gatherer.flush() }
 
 // Sends a trace that has the blocks that `fill` adds. If it fails, those are still sent, but the
 // end isn't marked.
-pub fn send_trace(form: Form, fill: fn(edit Output) fails Damaged | io.Error | Interrupted) {
+pub fn send_trace(
+  form: Form,
+  fill: fn(edit Output) fails Damaged | BadText | io.Error | Interrupted,
+) {
   conveyor.feed(:outgoing, () => {
     var output = Output.start(form)
     fill(edit output) catch failure {
@@ -88,6 +91,9 @@ pub fn send_trace(form: Form, fill: fn(edit Output) fails Damaged | io.Error | I
 
 // Where a trace goes. A file is replaced whole, and the others take the trace as it comes.
 pub type Destination = file(Path) | standard_output | pipe(Path) | device(Path)
+
+// Whether another program may be waiting for each block.
+pub fn Destination.is_awaited(self) -> Bool { self is :standard_output | :pipe(_) }
 
 // What the path leads to, or standard output if there's no path.
 pub fn destination_of(path: Path?) -> Destination {
