@@ -2,6 +2,7 @@
 
 must not panic
 
+import arrays
 import ./access { Access }
 import ./damage { Flaw }
 
@@ -10,16 +11,19 @@ pub const written_size = 28
 
 const ones: u64 = 0x0101_0101_0101_0101
 
+// Turns each byte, which is under 16, into its hex digit. Adding 6 carries out of just those that
+// are letters, and 'a' is 39 past where a digit for 10 would be.
+inline fn spelled(values: u64) -> u64 {
+  letters = ((values +% 6 * ones) >> 4) & ones
+  values +% '0' * ones +% 39 * letters
+}
+
 // The number's eight hex digits, with the first in the highest byte.
 inline fn hex_digits(number: u32) -> u64 {
-  var digits = u64(number)
-  digits = (digits | (digits <<% 16)) & 0x0000_ffff_0000_ffff
-  digits = (digits | (digits <<% 8)) & 0x00ff_00ff_00ff_00ff
-  digits = (digits | (digits <<% 4)) & 0x0f0f_0f0f_0f0f_0f0f
-
-  // Adding 6 carries out of just the digits that are letters, and 'a' is 39 past where 10 would be.
-  letters = ((digits + 6 * ones) >> 4) & ones
-  digits + '0' * ones + 39 * letters
+  var values = u64(number)
+  values = (values | (values <<% 16)) & 0x0000_ffff_0000_ffff
+  values = (values | (values <<% 8)) & 0x00ff_00ff_00ff_00ff
+  spelled((values | (values <<% 4)) & (15 * ones))
 }
 
 pub inline fn write(access: Access, edit line: [u8]) {
@@ -37,7 +41,13 @@ pub inline fn write(access: Access, edit line: [u8]) {
 const blank = ascii_set(" \t")
 
 // Reads a line, without its ending. A blank line or a comment has no access.
-pub fn parse(line: [u8]) -> Access? fails Flaw {
+pub inline fn parse(line: [u8]) -> Access? fails Flaw {
+  tested claim same as plain_parse
+
+  parse_written(line) else quick_parse(line) else plain_parse(line)
+}
+
+fn plain_parse(line: [u8]) -> Access? fails Flaw {
   var at: Size = 0
   first = next_field(line, edit at)
   if first.is_empty() or first[0] == '#' { return none }
@@ -75,4 +85,78 @@ inline fn parse_hex(field: [u8], not_hex: Flaw, too_large: Flaw) -> u64 fails Fl
 
   is_hex = digits.size > 0 and digits.all(byte => byte.to_digit(16) is not none)
   fail if is_hex { too_large } else { not_hex }
+}
+
+// ## Two quicker ways
+//
+// Each returns none for a line that it can't read, and `plain_parse` then says why.
+
+// Reads a line whose fields are just where `write` puts them.
+inline fn parse_written(line: [u8]) -> Access? {
+  if line.size != written_size - 1 or line[8] != ' ' or line[10] != ' ' { return none }
+
+  instruction = try value_of(line.load_be64(0))
+  high = try value_of(line.load_be64(11))
+  low = try value_of(line.load_be64(19))
+  access_of(instruction, line[9], (u64(high) << 32) + low)
+}
+
+// Loads and stores may come in any order, so no branch depends on which this is.
+inline fn access_of(instruction: u32, kind: u8, address: u64) -> Access? {
+  (is_load, is_store) = ((kind | 0x20) == 'r', (kind | 0x20) == 'w')
+  if instruction % 2 == 1 or is_load == is_store { return none }
+  Access { instruction: instruction + u32(Int(is_store)), address }
+}
+
+// Reads an access in one pass, however it's written.
+inline fn quick_parse(line: [u8]) -> Access? {
+  (number, first_end) = try number_at(line, skip_blanks(line, 0))
+  instruction = try u32.of(number)
+  kind_at = skip_blanks(line, first_end)
+  if kind_at == first_end or kind_at == line.size { return none }
+
+  third_at = skip_blanks(line, kind_at + 1)
+  if third_at == kind_at + 1 { return none }
+
+  (address, end) = try number_at(line, third_at)
+  if skip_blanks(line, end) < line.size { return none }
+  access_of(instruction, line[kind_at], address)
+}
+
+// `skip` takes longer to start than a blank or two take to pass.
+inline fn skip_blanks(line: [u8], from: Size) -> Size {
+  require from <= line.size
+
+  var at = from
+  while at < line.size and line[at] is ' ' | '\t' { at += 1 }
+  at
+}
+
+// Each byte's value as a hex digit, or 16 if it isn't one.
+const digit_values: [u8; 256] = arrays.filled_by(byte => u8(u8(byte).to_digit(16) else 16))
+
+// The number that begins here, and where its digits end.
+inline fn number_at(line: [u8], from: Size) -> (u64, Size)? {
+  require from <= line.size
+
+  first = if line[from..] is ['0', 'x' | 'X', ..] { from + 2 } else { from }
+  var at = first, number = u64(0)
+  while at < line.size and digit_values[line[at]] < 16 {
+    if number >> 60 != 0 { return none }
+    number = (number << 4) + digit_values[line[at]]
+    at += 1
+  }
+
+  if at > first { (number, at) } else { none }
+}
+
+// The number that eight hex digits spell, with the first in the highest byte.
+inline fn value_of(digits: u64) -> u32? {
+  letters = (digits >> 6) & ones
+  var values = ((digits & (15 * ones)) + 9 * letters) & (15 * ones)
+  if spelled(values) != (digits | (letters << 5)) { return none }
+
+  values = (values | (values >> 4)) & 0x00ff_00ff_00ff_00ff
+  values = (values | (values >> 8)) & 0x0000_ffff_0000_ffff
+  u32.wrap(values | (values >> 16))
 }
