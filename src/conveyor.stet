@@ -11,7 +11,8 @@ import ./damage { BadText, Damaged }
 
 const batches_per_belt = 3
 
-pub type Belt = incoming | outgoing
+// Only `import` uses `parsed`. Each of its batches is the records of one block.
+pub type Belt = incoming | parsed | outgoing
 
 // The work was canceled, by a signal or by a failure on another thread.
 pub data Interrupted {}
@@ -24,7 +25,11 @@ type BeltState {
   spare: List<Batch> = List.filled(batches_per_belt, Batch.new()),
 }
 
-pub type Belts { incoming: BeltState = BeltState {}, outgoing: BeltState = BeltState {} }
+pub type Belts {
+  incoming: BeltState = BeltState {},
+  parsed: BeltState = BeltState {},
+  outgoing: BeltState = BeltState {},
+}
 
 pub locked port Conveyor = Belts { deliver, has_arrival, next_arrival, give_back, next_spare }
 
@@ -36,6 +41,7 @@ const given_back = tasks.Notify.new()
 fn Belts.state(self, belt: Belt) -> edit BeltState {
   match belt {
     :incoming => @incoming
+    :parsed => @parsed
     :outgoing => @outgoing
   }
 }

@@ -117,27 +117,39 @@ fn import_text(input: cli.FileOrDash, output: cli.FileOrDash, options: Import) {
   if text.format is some(format) { fail Mistake.already(format) }
 
   destination = destination_of(output.path())
-  cores.each(3, stage => match stage {
+  cores.each(4, stage => match stage {
     0 => writing.save(destination)
     1 => send_imported(if options.raw { :raw } else { :compressed }, destination.is_awaited())
+    2 => conveyor.feed(:parsed, () => send_parsed())
     else => send_input(input, () => text.send_text())
   })
 }
 
-fn send_imported(to: Format, is_awaited: Bool) {
-  // The output is only marked as whole once all of the text has been read, and may end there.
+// Parsing a random trace takes as long as compressing it, so each has a thread.
+fn send_parsed() {
+  // It only succeeds once all of the text has been read, and may end there.
+  claim if succeeds { text_file.Reader.finish returned _ }
   claim before text_file.Reader.finish(_, _) { conveyor.each_batch returned _ }
-  claim before trace_file.Writer.finish(_, _) { text_file.Reader.finish returned _ }
 
   var reader = text_file.Reader.new()
-  writing.send_trace(:blocks(to), (edit output) => {
-    conveyor.each_batch(:incoming, batch => {
-      reader.add(batch.bytes[..batch.size], records => output.add_block(records))
-      if is_awaited and conveyor.is_idle(:incoming) { output.flush() }
-    })
+  conveyor.each_batch(:incoming, batch => reader.add(batch.bytes[..batch.size], send_records))
+  reader.finish(send_records)
+}
 
-    reader.finish(records => output.add_block(records))
-  })
+fn send_records(records: Records) {
+  var batch = conveyor.next_empty(:parsed)
+  _ = batch.add(records.bytes, full_size: records.bytes.size)
+  conveyor.send(:parsed, batch)
+}
+
+fn send_imported(to: Format, is_awaited: Bool) {
+  // The output is only marked as whole once all of the text has been found sound.
+  claim before trace_file.Writer.finish(_, _) { conveyor.each_batch returned _ }
+
+  writing.send_trace(:blocks(to), (edit output) => conveyor.each_batch(:parsed, batch => {
+    output.add_block(Records { bytes: batch.bytes[..batch.size] })
+    if is_awaited and conveyor.is_idle(:parsed) { output.flush() }
+  }))
 }
 
 fn check(input: cli.FileOrDash) {
