@@ -32,6 +32,7 @@ cmp raw back
 
 try_damage compress raw
 try_damage restore small
+try_damage dump small
 
 # What reached a pipe before the damage was found doesn't pass for a whole trace.
 { cat small; echo; } | "$PROGRAM" restore - - 2> /dev/null | expect_refused check -
@@ -39,4 +40,13 @@ try_damage restore small
 # The sound blocks before the damage are all sent, and nothing else is.
 size=$(wc -c < small)
 head -c $((size - 1)) small | "$PROGRAM" restore - - 2> /dev/null | cat > sent
+head -c -16 raw | cmp - sent
+
+# The same goes for a dump, whose closing line is the end.
+"$PROGRAM" dump small text
+{ cat small; echo; } | "$PROGRAM" dump - - 2> /dev/null | cat > sent
+sed '$d' text | cmp - sent
+expect_refused import sent output
+
+{ cat text; echo; } | "$PROGRAM" import - - --raw 2> /dev/null | cat > sent
 head -c -16 raw | cmp - sent

@@ -25,6 +25,10 @@ expect_stopped generate - -n $endless > /dev/null
 "$PROGRAM" generate - -n $endless | expect_stopped compress - folder/new
 "$PROGRAM" generate - -n $endless | expect_stopped check -
 sleep 1 | expect_stopped restore - folder/new
+"$PROGRAM" generate - -n $endless | expect_stopped dump - folder/new
+yes '0 R 0' | expect_stopped import - folder/new
+yes '# no accesses' | expect_stopped import - folder/new
+{ echo '# mtrace text'; sleep 1; } | expect_stopped import - folder/kept
 
 [ "$(ls -A folder)" = kept ]
 [ "$(cat folder/kept)" = old ]
@@ -33,9 +37,10 @@ sleep 1 | expect_stopped restore - folder/new
 # This script holds `unread` open, and the first run fills it.
 "$PROGRAM" generate raw -w random -n 300000
 "$PROGRAM" compress raw small
+"$PROGRAM" dump raw text
 mkfifo unopened unread
 exec 3<> unread
-for command in "generate -n $endless" "compress raw" "restore small"; do
+for command in "generate -n $endless" "compress raw" "restore small" "dump small" "import text"; do
   for output in unopened unread /dev/fd/3 /dev/stdout -; do
     expect_stopped $command $output > unread 2> messages
     [ ! -s messages ] || { cat messages; exit 1; }
@@ -52,7 +57,7 @@ code=0
 [ "$code" = 3 ]
 
 # So is a trace that couldn't be written.
-for command in "generate -n 300000" "compress raw" "restore small"; do
+for command in "generate -n 300000" "compress raw" "restore small" "dump small" "import text"; do
   for output in /dev/full /dev/stdout -; do
     code=0
     "$PROGRAM" $command $output > /dev/full 2> message || code=$?

@@ -12,10 +12,12 @@ while read -r workload limit; do
   # check fails unless the stream is whole, so these also catch a failure earlier in their pipes.
   original=$(generate | "$PROGRAM" check -)
   restored=$(generate | "$PROGRAM" compress - - | "$PROGRAM" restore - - | "$PROGRAM" check -)
+  imported=$(generate | "$PROGRAM" dump - - | "$PROGRAM" import - - | "$PROGRAM" check -)
   size=$(generate | "$PROGRAM" compress - - | wc -c)
   echo "$workload: $size bytes, $restored"
 
   [ "$restored" = "$original" ]
+  [ "$imported" = "compressed ${original#raw }" ]
   [ "${restored%, checksum *}" = "raw trace, $accesses accesses" ]
   [ $((size * 1000 / accesses)) -le "$limit" ]
 done <<END

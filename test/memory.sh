@@ -29,6 +29,20 @@ compress_to_file() { accesses chases "$1" | measured compress - output; }
 check_tiny_blocks() { measured check "tiny$1.raw" > /dev/null; }
 compress_tiny_blocks() { measured compress "tiny$1.raw" - | slow_reader; }
 restore_tiny_blocks() { cat "tiny$1.mtz" | measured restore /dev/stdin - | slow_reader; }
+dump_to_slow_reader() { accesses mixed "$1" | measured dump - - | slow_reader; }
+import_to_slow_reader() {
+  accesses random "$1" | "$PROGRAM" dump - - | measured import - - | slow_reader
+}
+import_comments() {
+  { yes '# a comment' | head -n "$1"000000; echo 0 R 0; } | measured import - output
+}
+
+# The line is refused, so `peak` has a line about that first.
+import_endless_line() {
+  head -c "$1"0000000 /dev/zero | tr '\0' '#' | measured import - output 2> message || true
+  grep -q 'line 1: it has more than 4096 bytes' message
+  sed -i 1d peak
+}
 
 short=2 long=30
 for scale in $short $long; do
@@ -37,7 +51,8 @@ for scale in $short $long; do
 done
 
 for case in generate_to_slow_reader compress_to_slow_reader restore_to_slow_reader \
-  compress_to_file check_tiny_blocks compress_tiny_blocks restore_tiny_blocks
+  compress_to_file check_tiny_blocks compress_tiny_blocks restore_tiny_blocks \
+  dump_to_slow_reader import_to_slow_reader import_comments import_endless_line
 do
   $case $short
   short_peak=$(cat peak)

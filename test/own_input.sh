@@ -5,6 +5,7 @@ set -eu
 "$PROGRAM" generate raw -n 100000
 "$PROGRAM" compress raw small
 "$PROGRAM" check raw > summary
+"$PROGRAM" dump raw text
 
 # Each line is an operand that leads to this file, and the redirection that it needs.
 ways_to_read() {
@@ -51,6 +52,8 @@ try_all() {
 {
   try_all compress raw small ways_to_write
   try_all restore small raw ways_to_write
+  try_all dump small text ways_to_write
+  try_all import text small ways_to_write
   try_all check raw summary ways_to_print
 } > faults
 

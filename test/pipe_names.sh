@@ -6,6 +6,8 @@ set -eu
 "$PROGRAM" compress raw small
 "$PROGRAM" generate random -w random -n 300000
 "$PROGRAM" compress random large
+"$PROGRAM" dump raw text
+"$PROGRAM" dump random random_text
 mkfifo pipe
 ln -s pipe link
 
@@ -23,17 +25,25 @@ write_to() {
   echo $code > code
 }
 
-# Each block is passed on while the next is still awaited. The input stops short of its end, and
-# stays open until the pipe's reader has had the blocks, or has given up.
+# These have all of a trace's blocks, but not its end.
+head -c -16 raw > raw_blocks
+head -c -16 small > small_blocks
+sed '$d' text > text_blocks
+
+# This has the lines of one full block and one more, and that block.
+head -n 16386 text > text_start
+"$PROGRAM" generate - -n 16384 | "$PROGRAM" compress - - | head -c -16 > first_block
+
+# Each block is passed on while the next is still awaited. The input stays open until the pipe's
+# reader has had the blocks, or has given up.
 try_waiting() {
-  name=$1 command=$2 from=$3 to=$4
-  head -c -16 "$to" > expected
+  name=$1 command=$2 from=$3 expected=$4
   {
-    timeout 5 head -c "$(wc -c < expected)" pipe > early &
-    head -c -16 "$from"
+    timeout 5 head -c "$(wc -c < "$expected")" pipe > early &
+    cat "$from"
     wait
   } | write_to "$name" "$command" -
-  cmp -s expected early || echo "$command $name: blocks were held back"
+  cmp -s "$expected" early || echo "$command $name: blocks were held back"
 }
 
 # A reader that goes away is a failure to write.
@@ -45,11 +55,16 @@ try_closing() {
 }
 
 for name in - /dev/stdout /dev/fd/3 pipe link; do
-  try_waiting $name compress raw small
-  try_waiting $name restore small raw
+  try_waiting $name compress raw_blocks small_blocks
+  try_waiting $name restore small_blocks raw_blocks
+  try_waiting $name dump small_blocks text_blocks
+  try_waiting $name import text small_blocks
+  try_waiting $name import text_start first_block
   try_closing $name generate -n 1000000
   try_closing $name compress random
   try_closing $name restore large
+  try_closing $name dump large
+  try_closing $name import random_text
 done > faults
 
 cat faults

@@ -4,6 +4,7 @@ set -eu
 
 "$PROGRAM" generate raw -n 300000
 "$PROGRAM" compress raw small
+"$PROGRAM" dump raw text
 mkfifo in out
 
 try_sources() {
@@ -22,12 +23,23 @@ try_sources() {
 
 try_sources compress raw small
 try_sources restore small raw
+try_sources dump small text
+try_sources import text small
+
+# Standard input is read from where it stands, so this drops the heading and the first access.
+{ read -r _; read -r _; "$PROGRAM" import - -; } < text | "$PROGRAM" check - > summary
+grep -q '^compressed trace, 299999 accesses' summary
 
 # Damage is reported at once, even if the other end of the pipe stays open.
 for name in - /dev/stdin; do
   code=0
   { head -c 24 raw; head -c 196608 /dev/zero; sleep 2; } |
     timeout 1.5 "$PROGRAM" check $name 2> /dev/null || code=$?
+  [ "$code" = 1 ]
+
+  code=0
+  { printf '400000 R 10\n400001 R 10\n'; sleep 2; } |
+    timeout 1.5 "$PROGRAM" import $name imported 2> /dev/null || code=$?
   [ "$code" = 1 ]
 done
 
