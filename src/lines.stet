@@ -6,6 +6,8 @@ import arrays
 import ./access { Access }
 import ./damage { Flaw }
 
+part proofs/lines
+
 // The size of a line that `write` writes, with its line feed.
 pub const written_size = 28
 
@@ -20,14 +22,33 @@ inline fn spelled(values: u64) -> u64 {
 
 // The number's eight hex digits, with the first in the highest byte.
 inline fn hex_digits(number: u32) -> u64 {
+  claim every at in 0..8 {
+    u8.wrap(result >> (56 - 8 * at)) == hex_digit(number, 7 - at)
+  } by bits
+
   var values = u64(number)
   values = (values | (values <<% 16)) & 0x0000_ffff_0000_ffff
   values = (values | (values <<% 8)) & 0x00ff_00ff_00ff_00ff
   spelled((values | (values <<% 4)) & (15 * ones))
 }
 
+spec fn hex_digit(number: u64, place: Int) -> u8 {
+  require 0 <= place < 16
+
+  value = (number >> (4 * place)) & 15
+  u8(if value < 10 { '0' + value } else { 'a' + value - 10 })
+}
+
+// The line that a dump has for an access, without its line feed.
+pub spec fn line_of(access: Access) -> [u8] {
+  range_list(0, 8).map(at => hex_digit(access.instruction & ~1, 7 - at))
+    + [' ', if (access.instruction & 1) == 0 { 'R' } else { 'W' }, ' ']
+    + range_list(0, 16).map(at => hex_digit(access.address, 15 - at))
+}
+
 pub inline fn write(access: Access, edit line: [u8]) {
   require line.size == written_size
+  claim line == line_of(access) + ['\n']
 
   line.store_be64(0, hex_digits(access.instruction & ~1))
   line[8] = ' '
@@ -36,13 +57,16 @@ pub inline fn write(access: Access, edit line: [u8]) {
   line.store_be64(11, hex_digits(u32(access.address >> 32)))
   line.store_be64(19, hex_digits(u32.wrap(access.address)))
   line[27] = '\n'
+
+  prove every at in 0..8 { line[at] == hex_digit(access.instruction & ~1, 7 - at) } by { cases at }
+  prove every at in 0..16 { line[11 + at] == hex_digit(access.address, 15 - at) } by { cases at }
 }
 
 const blank = ascii_set(" \t")
 
 // Reads a line, without its ending. A blank line or a comment has no access.
 pub inline fn parse(line: [u8]) -> Access? fails Flaw {
-  tested claim same as plain_parse
+  claim same as plain_parse
 
   parse_written(line) else quick_parse(line) else plain_parse(line)
 }
@@ -93,11 +117,14 @@ inline fn parse_hex(field: [u8], not_hex: Flaw, too_large: Flaw) -> u64 fails Fl
 
 // Reads a line whose fields are just where `write` puts them.
 inline fn parse_written(line: [u8]) -> Access? {
+  claim if result is some(found) { plain_parse(line) == found }
+
   if line.size != written_size - 1 or line[8] != ' ' or line[10] != ' ' { return none }
 
   instruction = try value_of(line.load_be64(0))
   high = try value_of(line.load_be64(11))
   low = try value_of(line.load_be64(19))
+  proof written_is_read(line, instruction, high, low)
   access_of(instruction, line[9], (u64(high) << 32) + low)
 }
 
@@ -110,6 +137,8 @@ inline fn access_of(instruction: u32, kind: u8, address: u64) -> Access? {
 
 // Reads an access in one pass, however it's written.
 inline fn quick_parse(line: [u8]) -> Access? {
+  claim if result is some(found) { plain_parse(line) == found }
+
   (number, first_end) = try number_at(line, skip_blanks(line, 0))
   instruction = try u32.of(number)
   kind_at = skip_blanks(line, first_end)
@@ -120,12 +149,23 @@ inline fn quick_parse(line: [u8]) -> Access? {
 
   (address, end) = try number_at(line, third_at)
   if skip_blanks(line, end) < line.size { return none }
+  proof fields_are_read(
+    line,
+    line.skip(0, blank),
+    first_end,
+    kind_at,
+    third_at,
+    end,
+    instruction,
+    address,
+  )
   access_of(instruction, line[kind_at], address)
 }
 
 // `skip` takes longer to start than a blank or two take to pass.
 inline fn skip_blanks(line: [u8], from: Size) -> Size {
   require from <= line.size
+  claim result == line.skip(from, blank)
 
   var at = from
   while at < line.size and line[at] is ' ' | '\t' { at += 1 }
@@ -138,10 +178,16 @@ const digit_values: [u8; 256] = arrays.filled_by(byte => u8(u8(byte).to_digit(16
 // The number that begins here, and where its digits end.
 inline fn number_at(line: [u8], from: Size) -> (u64, Size)? {
   require from <= line.size
+  claim if result is some((number, end)) {
+    from < end <= line.size and spells(line[from..end], number)
+  }
 
   first = if line[from..] is ['0', 'x' | 'X', ..] { from + 2 } else { from }
   var at = first, number = u64(0)
   while at < line.size and digit_values[line[at]] < 16 {
+    invariant first <= at <= line.size, number == value_of_digits(line[first..at], 16)
+    invariant every index in first..at { digit_of(line[index]) < 16 }
+
     if number >> 60 != 0 { return none }
     number = (number << 4) + digit_values[line[at]]
     at += 1
