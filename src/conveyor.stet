@@ -108,17 +108,25 @@ pub fn each_batch<E>(belt: Belt, visit: fn(Batch) fails E) {
   claim if succeeds { last Conveyor.next_arrival returned some(:ending(:finished)) }
 
   loop {
-    stop_if_interrupted()
-    match take arrived.derive(Int(belt)).wait_for_item(() => Conveyor.next_arrival(belt)) {
-      :ok(:batch(batch)) => {
-        visit(batch)
-        Conveyor.give_back(belt, batch)
-      }
-      :ok(:ending(:finished)) => return
-      :ok(:ending(:damaged(damaged))) => fail damaged
-      :ok(:ending(:bad_text(bad))) => fail bad
-      :ok(:ending(:failed(error))) => fail error
-      :not_yet | :done => fail Interrupted {}
-    }
+    batch = take next_batch(belt) else return
+    visit(batch)
+    Conveyor.give_back(belt, batch)
+  }
+}
+
+// Waits for a batch. There's none once the sender has finished.
+fn next_batch(belt: Belt) -> Batch? {
+  claim if succeeds and result is none {
+    last Conveyor.next_arrival returned some(:ending(:finished))
+  }
+
+  stop_if_interrupted()
+  match take arrived.derive(Int(belt)).wait_for_item(() => Conveyor.next_arrival(belt)) {
+    :ok(:batch(batch)) => batch
+    :ok(:ending(:finished)) => none
+    :ok(:ending(:damaged(damaged))) => fail damaged
+    :ok(:ending(:bad_text(bad))) => fail bad
+    :ok(:ending(:failed(error))) => fail error
+    :not_yet | :done => fail Interrupted {}
   }
 }

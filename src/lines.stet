@@ -67,6 +67,8 @@ const blank = ascii_set(" \t")
 // Reads a line, without its ending. A blank line or a comment has no access.
 pub inline fn parse(line: [u8]) -> Access? fails Flaw {
   claim same as plain_parse
+  claim never panics
+  claim terminates
 
   parse_written(line) else quick_parse(line) else plain_parse(line)
 }

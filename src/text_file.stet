@@ -3,11 +3,14 @@
 
 must only panic explicitly
 
-import ./access { record_size }
+import crc
+import ./access { Access, record_size }
 import ./damage { BadText, Flaw }
 import ./framing { Count, Records, max_count }
 import ./lines { written_size }
 import ./summary { Summary }
+
+part proofs/text_file
 
 const heading = "# mtrace text"
 const closing_prefix = "# end,"
@@ -15,7 +18,13 @@ const closing_prefix = "# end,"
 // This leaves out the line's ending.
 const max_line_size = 4096
 
-fn closing_line(total: Summary) -> Text { "{closing_prefix} {total}" }
+fn closing_line(total: Summary) -> Text {
+  claim every records: List<u8> {
+    if total.sums_up(records) { result.bytes == closing_of(records) }
+  }
+
+  "{closing_prefix} {total}"
+}
 
 // Each of a Writer's calls passes the dump's next piece to `add`. `buffer` is room for a block's
 // lines.
@@ -31,6 +40,8 @@ pub fn Writer.add_block<E>(edit self, records: Records, add: fn([u8]) fails E) {
   @buffer.grow_to(size, 0)
   edit text = @buffer[..size]
   for index in 0..records.count() {
+    invariant text[..index * written_size] == lines_of(records.bytes[..index * record_size])
+
     lines.write(
       access.load(records.bytes, index),
       edit text[index * written_size..][..written_size],
@@ -48,7 +59,8 @@ pub fn Writer.finish<E>(self, add: fn([u8]) fails E) { add("{closing_line(@total
 type Stage = no_lines | no_heading | open_dump | closed_dump
 
 // `partial` is the start of a line whose end is yet to come. `block` has `count` records that are
-// yet to be passed on, and `total` sums up those that have been.
+// yet to be passed on, and `total` sums up those that have been. The claims call
+// those `passed_on`.
 pub type Reader {
   stage: Stage = :no_lines,
   line_number: Int = 1,
@@ -56,17 +68,24 @@ pub type Reader {
   block: Box<[u8; max_count * record_size]> = Box.of([u8(0); max_count * record_size]),
   count: Count = 0,
   total: Summary = Summary {},
+  passed_on: ProofOnly<List<u8>> = proof_only([]),
 }
-  claim @count < max_count
+  claim @count < max_count, @total.sums_up(@passed_on)
   // No text can make it keep more than a line and its carriage return.
   claim @partial.size <= max_line_size + 1
+  claim if @stage is :closed_dump { @count == 0 }
 
 pub fn Reader.new() -> Reader { Reader {} }
 
 // Reads the text's next bytes, and passes on each block that they complete.
 pub fn Reader.add<E>(edit self, bytes: [u8], visit: fn(Records) fails E) {
+  claim if succeeds { (old self).progress().after(bytes) == @progress() }
+  claim if fails BadText(_) { (old self).progress().after(bytes) is none }
+
   var rest = bytes
   while not rest.is_empty() {
+    invariant @progress().after(rest) == (old self).progress().after(bytes)
+
     if @stage is :closed_dump { fail @refusal(:after_closing_line) }
 
     end = rest.find('\n') else return @keep(rest)
@@ -89,6 +108,12 @@ fn Reader.keep(edit self, bytes: [u8]) {
 
 // Passes on the last block, if the text may end here.
 pub fn Reader.finish<E>(edit self, visit: fn(Records) fails E) {
+  claim if succeeds {
+    (old self).progress().may_end() and @passed_on == (old self).progress().records
+  }
+
+  claim if fails BadText(_) { not (old self).progress().may_end() }
+
   if not @partial.is_empty() { fail @refusal(:no_line_feed) }
 
   match @stage {
@@ -107,6 +132,10 @@ fn without_return(line: [u8]) -> [u8] { line.strip_suffix("\r") else line }
 
 // Reads all of a line that comes before its line feed.
 fn Reader.read_line<E>(edit self, bytes: [u8], visit: fn(Records) fails E) {
+  proved require @partial.is_empty(), @stage is not :closed_dump
+  claim if succeeds { (old self).progress().after_line(bytes) == @progress() }
+  claim if fails BadText(_) { (old self).progress().after_line(bytes) is none }
+
   line = without_return(bytes)
   if line.size > max_line_size { fail @refusal(:too_long) }
 
@@ -123,8 +152,8 @@ fn Reader.read_line<E>(edit self, bytes: [u8], visit: fn(Records) fails E) {
       fail @refusal(:wrong_closing_line)
     }
 
-    @stage = :closed_dump
     @pass_on(@count, visit)
+    @stage = :closed_dump
   }
 
   @line_number += 1
@@ -137,5 +166,6 @@ fn Reader.pass_on<E>(edit self, count: Count, visit: fn(Records) fails E) {
   bytes = @block[..count * record_size]
   @total = @total.after(bytes)
   @count = 0
+  @passed_on = proof_only(@passed_on + bytes)
   visit(Records { bytes })
 }

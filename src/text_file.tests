@@ -1,5 +1,5 @@
 import ./access { Access }
-import ./plain_text { Style, closing_line_of, dump_of, styled }
+import ./plain_text { Style, closing_line_of, styled }
 import ./samples { Small, generated, records_of }
 
 // The blocks that a text gives, if it arrives in pieces of this size.
@@ -35,7 +35,7 @@ test "a dump gives its records back, in blocks that are full but for the last" {
 }
 
 test "a dump that's cut short at any byte is refused" {
-  text = dump_of(each(one_access[..0], one_access[..])).replace("\n", each("\n", "\r\n"))
+  text = plain_text.dump_of(each(one_access[..0], one_access[..])).replace("\n", each("\n", "\r\n"))
   piece_size = each(1, 1000)
   expect blocks_in(text, piece_size).size <= 1
   for size in 0..text.size {
