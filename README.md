@@ -7,13 +7,40 @@ Build it with `stet release -o out/mtrace`, and put out/ on your PATH.
     mtrace compress trace.raw trace.mtz
     mtrace restore trace.mtz back.raw
     mtrace check trace.mtz
+    mtrace dump trace.mtz trace.txt
+    mtrace import trace.txt again.mtz
 
 `check` verifies a trace in either format, and prints how many accesses it has and their CRC-64, which is the same in both formats. A file that's named `-` is standard input or output, so a long trace never has to be stored raw:
 
     mtrace generate - -n 1000000000 | mtrace compress - billion.mtz
     mtrace restore billion.mtz - | mtrace check -
 
-An output file is replaced, but only once the whole new trace is on the disk. The exit code is 1 if the input is damaged, truncated or not a trace, 2 for a wrong command line, and 3 if reading or writing fails.
+An output file is replaced, but only once the whole new trace is on the disk. The exit code is 1 if the input is damaged, truncated or not a trace, or is a text that breaks a rule. It's 2 for a wrong command line, which includes giving `import` a trace, and 3 if reading or writing fails.
+
+## Text
+Other programs should read and write traces as text. `dump` takes a trace in either format, and writes a heading, a line for each access, and a closing line:
+
+    # mtrace text
+    00400000 R 0000550010028fc0
+    0040000c W 000055004002dc80
+    # end, 2 accesses, checksum 3c5416162e2c2eb4
+
+A line has the instruction's address in 8 hex digits, `R` for a load or `W` for a store, and the address accessed in 16. The closing line has the count and checksum that `check` prints, and is only written once all of the input has been found sound.
+
+`import` writes a compressed trace, or with `--raw` a raw one. Every block but the last is full, so a generated trace's dump gives the same bytes as `compress` or `generate` did. It also takes what other tools write, such as `0x400000 r 0x7FFC0`:
+- A line has exactly three fields. Spaces or tabs separate them, and may begin and end the line.
+- Numbers are always hex, with an optional `0x` and any number of leading zeros. Digits, the `x`, `R` and `W` may be in either case.
+- The instruction's address must be even and fit in 32 bits, and the other must fit in 64.
+- A blank line is skipped. So is a comment, whose first character other than a space or tab is `#`.
+- Every line, even the last, ends with a line feed, or a carriage return and a line feed. It has at most 4096 bytes before that.
+
+A refusal says what's wrong, and names the first line that's at fault, if one is.
+
+A text whose first line is exactly the heading is a dump. Its closing line is the first that begins `# end,`. That has to be there, be just what `dump` would write for the accesses above it, and be the last line. In any other text those two lines are comments, and there has to be at least one access. So to filter a dump, drop its heading:
+
+    mtrace dump trace.mtz - | grep ' W ' | mtrace import - stores.mtz
+
+**A text without the heading can't be known to be whole.** If its writer stops at the end of a line, what it wrote so far is imported as a trace. So check that every command in such a pipeline succeeded, as `set -o pipefail` does.
 
 ## Size and speed
 These are for 100 million accesses, which take 1.2 GB raw. Each time is the best of three, on four virtual CPUs of a shared Xeon, with the input cached. Generating and compressing save a file, and include its sync. Restoring writes to a pipe that `cat` reads, and the pipe alone takes 0.4 to 0.6 s.
@@ -28,7 +55,9 @@ These are for 100 million accesses, which take 1.2 GB raw. Each time is the best
 
 A billion mixed accesses go through either of the pipelines above in 3.6 s. Memory stays at 13 to 16 MB for a compressed trace, 9 MB of which is the predictor, and at about 4 MB for a raw one.
 
-Reading, coding and writing each have a thread. On Linux, the thread that reads a pipe keeps to one CPU, and if another mtrace is writing that pipe, its writing thread joins it there (src/pipes.stet).
+Text takes 28 bytes an access. For 100 million mixed accesses, `dump` takes 1.8 s into a pipe that `cat` reads, and `import` takes 2.4 s from a file. For random ones they take 3.9 s and 3.6 s. Mixed accesses that aren't laid out as in a dump take 4.3 s to import.
+
+Reading, coding and writing each have a thread, and so does parsing a text. On Linux, the thread that reads a pipe keeps to one CPU, and if another mtrace is writing that pipe, its writing thread joins it there (src/pipes.stet).
 
 ## The formats
 Each is described at the top of its file: an access's record in src/access.stet, the blocks and checksums of both kinds of file in src/framing.stet, and the codes in src/codec.stet. src/predictor.stet says what the codes refer to, and src/laps.stet and src/misses.stet apply its rules to whole runs at once.
@@ -48,10 +77,19 @@ The claims stand beside the code, and their lemmas are in src/proofs/.
 - No bytes can crash src/reading.stet or src/trace_file.stet, short of an input of 2^63 bytes.
 - No file can make a batch hold more than 400 KB, or list more headers than fit in that.
 
+**Text**
+- The dump of any records, however they're cut into blocks, is read back as exactly those records, in order, however its bytes arrive.
+- A dump that's cut short at any byte is refused.
+- Whether a text is accepted, and the records that it gives, don't depend on how its bytes arrive.
+- The two quick ways of reading a line agree with the plain one, and no line can crash them. That the plain one follows the rules under "Text" for other tools' lines is only tested.
+- No text can make `import` keep more than 4097 bytes of a line from one read to the next.
+
+These are about src/text_file.stet and src/lines.stet. That `import` gives them all of its input's bytes is only tested.
+
 **The end of a file**
-- Reading only succeeds once it has sent the block that marks the end, and a further read has given nothing.
+- Reading a trace only succeeds once it has sent the block that marks the end, and a further read has given nothing. Reading a text only succeeds once a read has given nothing.
 - A thread only takes its batches to be complete if it gets word that their sender finished, and never after a failure or a cancel.
-- `compress` and `restore` only mark their output as whole once they've had that word.
+- `compress`, `restore`, `dump` and `import` only mark their output as whole once they've had that word. Parsing only succeeds once it has had that word too, and has found that the text may end there.
 
 **Where the proofs stop:** each is about one block, one batch or one thread. That every batch goes from thread to thread in order, and that a sender only says it finished if it did, are only tested. So are writing the output, the processor and the command line.
 
@@ -60,13 +98,14 @@ The claims stand beside the code, and their lemmas are in src/proofs/.
 ## What's only tested
 - Whole traces come back byte for byte, for generated inputs and for every workload.
 - Files that an earlier build saved still open, with the same accesses (src/saved/).
+- Texts are accepted or refused, at the same line, as by a slow, plain version of the rules. An imported trace's blocks are full but for the last.
 - The processor makes the same traces as a slow, plain one.
 - Whole files are refused if they're cut short or changed at any byte, have more after their end, or have blocks dropped, repeated or moved. The checksums catch accidents, and not forgery.
 - A kill, a power loss or a failing disk leaves the old output file or the whole new one.
 - A run never changes its input, however the two files are named or redirected.
 - An output pipe behaves the same by any name, and a signal stops a run that's waiting for one.
 - The threads keep the blocks in order, and report the first damage in a file.
-- Memory stays under 32 MB, and is within 5 MB for a trace that's 15 times as long, even with a slow reader or tiny blocks. test/memory.sh is skipped where GNU time or python3 is missing.
+- Memory stays under 32 MB, and is within 5 MB for a trace that's 15 times as long, even with a slow reader, tiny blocks or an endless line. test/memory.sh is skipped where GNU time or python3 is missing.
 - How much each workload shrinks.
 
-Speed, and the figures for memory under "Size and speed", were measured by hand. slow/billion.sh runs a billion accesses of each workload through every command, in about two minutes.
+Speed, and the figures for memory under "Size and speed", were measured by hand. slow/billion.sh runs a billion accesses of each workload through every command, in about six minutes.
