@@ -58,8 +58,8 @@ pub inline fn write(access: Access, edit line: [u8]) {
   line.store_be64(19, hex_digits(u32.wrap(access.address)))
   line[27] = '\n'
 
-  prove every at in 0..8 { line[at] == hex_digit(access.instruction & ~1, 7 - at) } by { cases at }
-  prove every at in 0..16 { line[11 + at] == hex_digit(access.address, 15 - at) } by { cases at }
+  prove every at in 0..8 { line[at] == hex_digit(access.instruction & ~1, 7 - at) }
+  prove every at in 0..16 { line[11 + at] == hex_digit(access.address, 15 - at) }
 }
 
 const blank = ascii_set(" \t")
@@ -188,7 +188,6 @@ inline fn number_at(line: [u8], from: Size) -> (u64, Size)? {
   var at = first, number = u64(0)
   while at < line.size and digit_values[line[at]] < 16 {
     invariant first <= at <= line.size, number == value_of_digits(line[first..at], 16)
-    invariant every index in first..at { digit_of(line[index]) < 16 }
 
     if number >> 60 != 0 { return none }
     number = (number << 4) + digit_values[line[at]]

@@ -20,12 +20,6 @@ proof fn number_is_read(field: [u8], number: u64, not_hex: Flaw, too_large: Flaw
   claim field.size > 0, every byte in field { not blank.has(byte) and byte != '#' }
 }
 
-proof fn field_ends(line: [u8], first: Size, end: Size) {
-  require first <= end <= line.size, end == line.size or blank.has(line[end])
-  require every byte in line[first..end] { not blank.has(byte) }
-  claim first + line[first..].find_in_or_end(blank) == end
-}
-
 // A line that has a number, a letter and a number, with blanks between them.
 proof fn fields_are_read(
   line: [u8],
@@ -47,9 +41,6 @@ proof fn fields_are_read(
 
   number_is_read(line[first..first_end], instruction, :instruction_not_hex, :instruction_too_large)
   number_is_read(line[third..third_end], address, :address_not_hex, :address_too_large)
-  field_ends(line, first, first_end)
-  field_ends(line, kind_at, kind_at + 1)
-  field_ends(line, third, third_end)
 }
 
 spec fn digit_at(digits: u64, at: Int) -> Int {
@@ -69,12 +60,10 @@ proof fn eight_more(bytes: [u8], at: Size, number: u32) {
   claim value_of_digits(bytes[..at + 8], 16) == (value_of_digits(bytes[..at], 16) << 32) + number
 
   word_has_digits(bytes.load_be64(at), number)
-  prove every k in 0..8 { digit_of(bytes[at + k]) == (number >> (28 - 4 * k)) & 15 } by { cases k }
+  prove every k in 0..8 { digit_of(bytes[at + k]) == (number >> (28 - 4 * k)) & 15 }
   prove every k in 0..9 {
     value_of_digits(bytes[..at + k], 16)
       == (value_of_digits(bytes[..at], 16) << (4 * k)) + (u64(number) >> (32 - 4 * k))
-  } by {
-    cases k
   }
 }
 
@@ -100,6 +89,8 @@ proof fn digits_are_read(line: [u8], at: Size, number: u32) {
   claim value_of(line.load_be64(at)) == number
 
   prove line.load_be64(at) == hex_digits(number)
+
+  // Reading eight digits undoes writing them.
   prove value_of(hex_digits(number)) == number by bits
 }
 

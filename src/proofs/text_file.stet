@@ -102,10 +102,8 @@ proof fn pieces_add_up(start: Progress, first: [u8], second: [u8]) {
         pieces_add_up(next, first[end + 1..], second)
       }
     } else if second.find('\n') is some(end) {
+      // The line that `first` leaves unfinished ends in `second`.
       prove both.find('\n') == first.size + end, both[first.size + end + 1..] == second[end + 1..]
-      prove start.partial + both[..first.size + end] == start.partial + first + second[..end]
-    } else {
-      prove both.find('\n') is none, start.partial + both == start.partial + first + second
     }
   }
 }
@@ -115,9 +113,6 @@ proof fn pieces_add_up(start: Progress, first: [u8], second: [u8]) {
 proof fn one_line(start: Progress, line: [u8]) {
   require start.partial.size == 0, start.stage is not :closed_dump, not line.has('\n')
   claim start.after(line + ['\n']) == start.after_line(line)
-
-  prove (line + ['\n']).find('\n') == line.size
-  prove start.partial + (line + ['\n'])[..line.size] == line
 }
 
 proof fn lines_are_read(records: [u8]) {
@@ -152,7 +147,6 @@ proof fn dump_is_imported(records: [u8]) {
   prove not line.has('\n'), lines.parse(line) is none
   one_line(Progress { stage: :open_dump, records, partial: [] }, line)
   pieces_add_up(at_start(), text, line + ['\n'])
-  prove dump_of(records) == text + (line + ['\n'])
 }
 
 // ## A part of a dump isn't
@@ -189,7 +183,6 @@ pub proof fn only_whole_dump_is_imported(records: [u8], size: Size) {
   text = dump_of(records)
   dump_is_imported(records)
   if size < text.size {
-    prove text[..size] + text[size..] == text
     pieces_add_up(at_start(), text[..size], text[size..])
     records_need_lines(at_start(), text[..size])
     if at_start().after(text[..size]) is some(middle) and middle.stage is :no_heading {
@@ -228,8 +221,6 @@ proof fn lines_add_up(first: [u8], second: [u8]) {
   if second.size > 0 {
     last = second.size - record_size
     lines_add_up(first, second[..last])
-    prove (first + second)[..first.size + last] == first + second[..last]
-    prove (first + second)[first.size + last..] == second[last..]
   }
 }
 
@@ -245,10 +236,8 @@ pub fn import_pieces(pieces: [List<u8>]) -> List<u8> {
 
     invariant at_start().after(done) == reader.progress(), records == reader.passed_on
 
-    proof pieces_add_up(at_start(), done, piece)
     proof pieces_add_up(at_start(), done + piece, pieces[_index + 1..].flat_map(each => each))
-    prove text == done + piece + pieces[_index + 1..].flat_map(each => each)
-    reader.add(piece, block => { records.extend(block.bytes) })
+    reader.add(piece, block => records.extend(block.bytes))
   }
 
   reader.finish(block => records.extend(block.bytes))
