@@ -2,7 +2,6 @@
 
 must not panic
 
-import arrays
 import ./access { Access }
 import ./damage { Flaw }
 
@@ -175,7 +174,7 @@ inline fn skip_blanks(line: [u8], from: Size) -> Size {
 }
 
 // Each byte's value as a hex digit, or 16 if it isn't one.
-const digit_values: [u8; 256] = arrays.filled_by(byte => u8(u8(byte).to_digit(16) else 16))
+const digit_values: List<u8> = List.filled_by(256, byte => u8(u8(byte).to_digit(16) else 16))
 
 // The number that begins here, and where its digits end.
 inline fn number_at(line: [u8], from: Size) -> (u64, Size)? {
