@@ -8,6 +8,7 @@ import io
 import tasks
 import ./batch { Batch }
 import ./damage { BadText, Damaged }
+import ./window { PastEnd }
 
 const batches_per_belt = 3
 
@@ -17,7 +18,7 @@ pub type Belt = incoming | parsed | outgoing
 // The work was canceled, by a signal or by a failure on another thread.
 pub data Interrupted {}
 
-type Ending = finished | damaged(Damaged) | bad_text(BadText) | failed(io.Error)
+type Ending = finished | damaged(Damaged) | bad_text(BadText) | past_end(PastEnd) | failed(io.Error)
 type Arrival = batch(Batch) | ending(Ending)
 
 type BeltState {
@@ -68,7 +69,7 @@ pub fn stop_if_interrupted() {
 }
 
 // Runs `work`, which sends batches on the belt, and then sends word of how it ended.
-pub fn feed(belt: Belt, work: fn() fails Damaged | BadText | io.Error | Interrupted) {
+pub fn feed(belt: Belt, work: fn() fails Damaged | BadText | PastEnd | io.Error | Interrupted) {
   ending: Ending = {
     work()
     :finished
@@ -76,6 +77,7 @@ pub fn feed(belt: Belt, work: fn() fails Damaged | BadText | io.Error | Interrup
     match failure {
       Damaged(damaged) => :damaged(damaged)
       BadText(bad) => :bad_text(bad)
+      PastEnd(past) => :past_end(past)
       io.Error(error) => :failed(error)
       Interrupted(interrupted) => fail interrupted
     }
@@ -126,6 +128,7 @@ fn next_batch(belt: Belt) -> Batch? {
     :ok(:ending(:finished)) => none
     :ok(:ending(:damaged(damaged))) => fail damaged
     :ok(:ending(:bad_text(bad))) => fail bad
+    :ok(:ending(:past_end(past))) => fail past
     :ok(:ending(:failed(error))) => fail error
     :not_yet | :done => fail Interrupted {}
   }

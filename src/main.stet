@@ -14,6 +14,7 @@ import ./processor { Processor, Workload }
 import ./summary { Summary }
 import ./text_file
 import ./trace_file { Reader }
+import ./window { Cutter, PastEnd, Window }
 import ./writing { Form, destination_of }
 
 // Generates, compresses, restores, checks, dumps and imports memory traces. A file that's named -
@@ -21,9 +22,9 @@ import ./writing { Form, destination_of }
 type Command =
   | generate(output: cli.FileOrDash, Generate)  // run the processor, and write its raw trace
   | compress(input: cli.FileOrDash, output: cli.FileOrDash)  // compress a raw trace
-  | restore(input: cli.FileOrDash, output: cli.FileOrDash)  // restore a compressed trace
+  | restore(input: cli.FileOrDash, output: cli.FileOrDash, Window)  // restore a compressed trace
   | check(input: cli.FileOrDash)  // verify a trace, and print its length and checksum
-  | dump(input: cli.FileOrDash, output: cli.FileOrDash)  // write a trace's accesses as text
+  | dump(input: cli.FileOrDash, output: cli.FileOrDash, Window)  // write a trace's accesses as text
   | import(input: cli.FileOrDash, output: cli.FileOrDash, Import)  // make a trace from text
 
 data Generate {
@@ -79,8 +80,8 @@ fn protect_input(input: Path?, output: Path?) {
   }
 }
 
-// Rewrites a trace in another form, with the same blocks.
-fn convert(input: cli.FileOrDash, output: cli.FileOrDash, form: Form) {
+// Rewrites a window of a trace in another form, with the same blocks, cut down to the window.
+fn convert(input: cli.FileOrDash, output: cli.FileOrDash, form: Form, window: Window) {
   protect_input(input.path(), output.path())
   trace = Input.open(input.path())
   if form == :blocks(trace.format) { fail Mistake.already(trace.format) }
@@ -88,7 +89,7 @@ fn convert(input: cli.FileOrDash, output: cli.FileOrDash, form: Form) {
   destination = destination_of(output.path())
   cores.each(3, stage => match stage {
     0 => writing.save(destination)
-    1 => send_converted(form, destination.is_awaited())
+    1 => send_converted(form, window, destination.is_awaited())
     else => send_input(input, () => trace.send_blocks())
   })
 }
@@ -97,18 +98,25 @@ fn send_input(input: cli.FileOrDash, send: fn() fails Damaged | io.Error | Inter
   pipes.as_reader(input.path() else "/dev/stdin", () => conveyor.feed(:incoming, () => send()))
 }
 
-fn send_converted(to: Form, is_awaited: Bool) {
+// What follows the window is still read, since a damaged trace has to be refused.
+fn send_converted(to: Form, window: Window, is_awaited: Bool) {
   // The output is only marked as whole once all of the input has been read and found sound.
   claim before trace_file.Writer.finish(_, _) { conveyor.each_batch returned _ }
   claim before text_file.Writer.finish(_, _) { conveyor.each_batch returned _ }
 
-  var reader = Reader.new()
-  writing.send_trace(to, (edit output) => conveyor.each_batch(:incoming, batch => {
-    reader.each_block(batch, records => output.add_block(records))
+  var reader = Reader.new(), cutter = Cutter.new(window)
+  writing.send_trace(to, (edit output) => {
+    conveyor.each_batch(:incoming, batch => {
+      reader.each_block(batch, block => {
+        if cutter.cut(block) is some(records) { output.add_block(records) }
+      })
 
-    // The next program in a pipeline gets what there is, while this one waits for more.
-    if is_awaited and conveyor.is_idle(:incoming) { output.flush() }
-  }))
+      // The next program in a pipeline gets what there is, while this one waits for more.
+      if is_awaited and conveyor.is_idle(:incoming) { output.flush() }
+    })
+
+    cutter.finish()
+  })
 }
 
 fn import_text(input: cli.FileOrDash, output: cli.FileOrDash, options: Import) {
@@ -174,10 +182,10 @@ fn run(command: Command) {
   with Conveyor = Belts.new() {
     match command {
       :generate(output, options) => generate(output, options)
-      :compress(input, output) => convert(input, output, :blocks(:compressed))
-      :restore(input, output) => convert(input, output, :blocks(:raw))
+      :compress(input, output) => convert(input, output, :blocks(:compressed), Window {})
+      :restore(input, output, window) => convert(input, output, :blocks(:raw), window)
       :check(input) => check(input)
-      :dump(input, output) => convert(input, output, :text)
+      :dump(input, output, window) => convert(input, output, :text, window)
       :import(input, output, options) => import_text(input, output, options)
     }
   }
@@ -190,6 +198,7 @@ fn exit_code_of(command: Command) -> u8 {
       BadText(bad) => io.report(1, "mtrace: the input is refused: {bad}")
       Mistake(:already(format)) => io.report(2, "mtrace: the input is already a {format} trace")
       Mistake(:same_file) => io.report(2, "mtrace: the output would replace the input")
+      PastEnd(past) => io.report(2, "mtrace: {past}")
       Interrupted(_) => 3  // main is about to end by its signal, so this needs no message.
       io.Error(error) if error.reason is :canceled => 3
       io.Error(error) => io.report(3, "mtrace: {error}")
@@ -201,9 +210,9 @@ fn exit_code_of(command: Command) -> u8 {
 
 fn Command.saves_file(self) -> Bool {
   match self {
-    :generate(output, _) | :compress(_, output) | :restore(_, output) =>
+    :generate(output, _) | :compress(_, output) | :restore(_, output, _) =>
       destination_of(output.path()) is :file(_)
-    :dump(_, output) | :import(_, output, _) => destination_of(output.path()) is :file(_)
+    :dump(_, output, _) | :import(_, output, _) => destination_of(output.path()) is :file(_)
     :check(_) => false
   }
 }

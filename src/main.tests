@@ -412,3 +412,173 @@ test "whatever fails, a dump is the old file or the whole new one" with scenario
     check_all_or_nothing("dump raw out")
   })
 }
+
+// ## Windows
+
+fn past_end(length: Int) -> CommandResult {
+  CommandResult {
+    exit_code: 2,
+    stderr: "mtrace: the window reaches past the end of the trace, which has {length} accesses\n",
+  }
+}
+
+test "windows of a generated trace are dumped and restored" with scenarios {
+  with_tool(() => {
+    expect run_command("generate t.raw -n 40000") == CommandResult {}
+    expect run_command("compress t.raw t.mtz") == CommandResult {}
+    expect run_command("dump t.mtz - --skip 16383 --count 3") == CommandResult {
+      stdout: """
+        # mtrace text
+        00400004 R 0000550020034740
+        0040000c W 00007ffffffef6d8
+        00400000 R 0000550010023e30
+        # end, 3 accesses, checksum fbbb3d9f2c0013b8
+
+        """,
+    }
+
+    expect run_command("dump t.raw - --count 2") == CommandResult {
+      stdout: """
+        # mtrace text
+        00400000 R 0000550010019080
+        00400004 R 000055002002c9c0
+        # end, 2 accesses, checksum 36d16d4555139051
+
+        """,
+    }
+
+    expect run_command("dump t.mtz - --skip 40000")
+      == CommandResult { stdout: "# mtrace text\n# end, 0 accesses, checksum 0000000000000000\n" }
+
+    expect run_command("restore t.mtz w.raw --skip 20000") == CommandResult {}
+    expect run_command("check w.raw").stdout
+      == "raw trace, 20000 accesses, checksum b949bca9d6e8bf49\n"
+    expect run_command("restore t.mtz long.raw --skip 39999 --count 2") == past_end(40000)
+    expect read_file_bytes("long.raw") is none
+  })
+}
+
+const six_accesses = List.filled_by(6, place => Access { instruction: 4, address: u64(8 * place) })
+
+// A file whose blocks have the accesses at these places among those six.
+fn file_at(format: Format, places: [List<Int>]) -> List<u8> {
+  blocks = places.map(block => records_of(block.map(place => six_accesses[place])))
+  file_of(format, blocks.map(block => block[..]))
+}
+
+fn six_file(format: Format) -> List<u8> { file_at(format, [[0, 1, 2], [3], [4, 5]]) }
+
+test "a window has the input's blocks, cut down and never merged" with scenarios {
+  cases: List<(Str, List<List<Int>>)> = [
+    ("--skip 0", [[0, 1, 2], [3], [4, 5]]),
+    ("--count 6", [[0, 1, 2], [3], [4, 5]]),
+    ("--skip 2 --count 3", [[2], [3], [4]]),
+    ("--count 1 --skip 1", [[1]]),
+    ("--skip 3", [[3], [4, 5]]),
+    ("--count 3", [[0, 1, 2]]),
+    ("--count 0", []),
+    ("--skip 6", []),
+    ("--skip 6 --count 0", []),
+  ]
+
+  with_tool(() => {
+    for (options, places) in cases {
+      expect run_command("restore - out {options}", input: six_file(:compressed))
+        == CommandResult {}
+      expect read_file_bytes("out") == file_at(:raw, places)
+      for format in Format.all {
+        expect run_command("dump - - {options}", input: six_file(format))
+          == CommandResult { stdout: dump_of(places.flatten().map(place => six_accesses[place])) }
+      }
+    }
+  })
+}
+
+test "a window past the end exits with 2, and leaves nothing that passes for it" with scenarios {
+  (options, sent) = each(
+    ("--count 7", 6),
+    ("--skip 5 --count 2", 1),
+    ("--skip 6 --count 1", 0),
+    ("--skip 7", 0),
+    ("--skip 7 --count 0", 0),
+    ("--skip {1 << 56} --count {1 << 56}", 0),
+  )
+
+  with_tool(() => {
+    write_file("in", six_file(:compressed))
+    write_file("kept", "old")
+    for command in ["restore", "dump"] {
+      expect run_command("{command} in kept {options}") == past_end(6)
+      expect read_file_bytes("kept") == copy "old".bytes
+    }
+
+    unclosed = dump_of(six_accesses.last_items(sent)).cut_text("# end,").0
+    expect run_command("dump in - {options}") == CommandResult { ..past_end(6), stdout: unclosed }
+  })
+}
+
+test "a trace that's cut short or changed at any byte is refused, whatever the window"
+    with scenarios {
+  (command, format) = each(("restore", Format.compressed), ("dump", Format.raw))
+  options = each("--count 0", "--skip 3 --count 1", "--skip 7")
+  file = six_file(format)
+  with_tool(() => {
+    var damaged: List<List<u8>> = [file + [0]]
+    for at, byte in file {
+      damaged += [copy file[..at], with_byte(file, at, byte ^ 0x11)]
+    }
+
+    for input in damaged {
+      result = run_command("{command} - out {options}", input: input)
+      expect result == run_command("{command} - out", input: input)
+
+      // One of the changes gives the raw signature, which `restore` takes for a mistake.
+      is_mistake = command == "restore" and input.starts_with(Format.raw.signature)
+      expect result.exit_code == if is_mistake { 2 } else { 1 }
+      expect read_file_bytes("out") is none
+    }
+  })
+}
+
+test "a block that doesn't decode is refused, even after the window" with scenarios {
+  var chain = framing.Chain.new(:compressed), file = copy Format.compressed.signature.bytes
+  record = "first record".bytes
+  for checksum in [crc.crc32c(0, record), 0] {
+    payload = concat([checksum.le_bytes(), record])
+    file = concat([file, chain.seal(1, payload), payload])
+  }
+
+  file.extend(chain.seal(0, []))
+  with_tool(() => {
+    expect run_command("dump - out --count 1", input: file)
+      == refusal("a block's restored accesses don't match their checksum (at byte 40)")
+  })
+}
+
+test "a window's numbers are written as for generate" with scenarios {
+  (command, option) = (each("restore", "dump"), each("--skip", "--count"))
+  with_tool(() => {
+    write_file("in", six_file(:compressed))
+    for number in ["0", "3", "+3", "003"] {
+      expect run_command("generate out -n {number}") == CommandResult {}
+      expect run_command("{command} in out {option} {number}") == CommandResult {}
+    }
+
+    for number in ["", "-1", "1.5", "0x1", "1e0", "1k", "all", "{(1 << 56) + 1}", "9".repeat(20)] {
+      expect run_command("generate out -n {number}").exit_code == 2
+      result = run_command("{command} in out {option} {number}")
+      expect result.exit_code == 2 and result.stderr.contains(option)
+    }
+  })
+}
+
+test "the other commands don't take a window" with scenarios {
+  command = each("generate out -n 1", "compress raw out", "check raw", "import text out")
+  with_tool(() => {
+    write_file("raw", six_file(:raw))
+    write_file("text", example_dump)
+    expect run_command(command).exit_code == 0
+    expect run_command("{command} --skip 0").exit_code == 2
+    expect run_command("{command} --count 1").exit_code == 2
+  })
+}

@@ -2,6 +2,7 @@
 
 must only panic explicitly
 
+import cli
 import ./access { record_size }
 import ./framing { Records }
 
@@ -10,6 +11,8 @@ pub data Window {
   skip: Size = 0,       // how many accesses to leave out first
   count: Size? = none,  // how many to write after those (all the rest by default)
 }
+
+pub Window is cli.Cli
 
 // The window reaches past the last access of a trace that has `length` of them.
 pub data PastEnd { length: Int }

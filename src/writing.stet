@@ -10,6 +10,7 @@ import ./framing { Format, Records }
 import ./pipes
 import ./text_file
 import ./trace_file
+import ./window { PastEnd }
 
 // A file takes writes fastest if they begin and end at round offsets.
 const batch_size = 384 * 1024
@@ -75,7 +76,7 @@ pub fn Output.flush(edit self) { @gatherer.flush() }
 // end isn't marked.
 pub fn send_trace(
   form: Form,
-  fill: fn(edit Output) fails Damaged | BadText | io.Error | Interrupted,
+  fill: fn(edit Output) fails Damaged | BadText | PastEnd | io.Error | Interrupted,
 ) {
   conveyor.feed(:outgoing, () => {
     var output = Output.start(form)
