@@ -111,8 +111,9 @@ fn send_converted(to: Form, window: Window, is_awaited: Bool) {
         if cutter.cut(block) is some(records) { output.add_block(records) }
       })
 
-      // The next program in a pipeline gets what there is, while this one waits for more.
-      if is_awaited and conveyor.is_idle(:incoming) { output.flush() }
+      // The next program in a pipeline gets what there is, while this one waits for more, or reads
+      // what follows the window.
+      if is_awaited and (cutter.is_done() or conveyor.is_idle(:incoming)) { output.flush() }
     })
 
     cutter.finish()

@@ -39,6 +39,11 @@ pub fn Cutter.cut(edit self, block: Records) -> Records? {
   Records { bytes: block.bytes[(first - start) * record_size..(end - start) * record_size] }
 }
 
+// Whether the window ends among the blocks so far.
+pub fn Cutter.is_done(self) -> Bool {
+  @window.count is some(count) and @seen >= @window.skip + count
+}
+
 // Fails unless the trace, which has now ended, had all of the window.
 pub fn Cutter.finish(self) {
   if @seen < @window.skip + (@window.count else 0) { fail PastEnd { length: @seen } }

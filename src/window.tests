@@ -39,6 +39,15 @@ test "windows, worked by hand" {
   expect places_in(Window { count: 1 }, []) fails PastEnd { length: 0 }
 }
 
+test "a window is done once its last access has been cut, and never if it has no count" {
+  var some_of = Cutter.new(Window { skip: 1, count: 2 }), rest = Cutter.new(Window { skip: 1 })
+  bytes = records_at([0])
+  for is_done in [false, false, true, true] {
+    _ = (some_of.cut(Records { bytes }), rest.cut(Records { bytes }))
+    expect some_of.is_done() == is_done and not rest.is_done()
+  }
+}
+
 type SmallSize = Int where 1 <= it <= 5
 type FewSizes = List<SmallSize> where it.size <= 5
 
