@@ -26,6 +26,8 @@ expect_stopped generate - -n $endless > /dev/null
 "$PROGRAM" generate - -n $endless | expect_stopped check -
 sleep 1 | expect_stopped restore - folder/new
 "$PROGRAM" generate - -n $endless | expect_stopped dump - folder/new
+"$PROGRAM" generate - -n $endless | expect_stopped dump - folder/new --skip $endless
+"$PROGRAM" generate - -n $endless | expect_stopped dump - folder/kept --count 1
 yes '0 R 0' | expect_stopped import - folder/new
 yes '# no accesses' | expect_stopped import - folder/new
 { echo '# mtrace text'; sleep 1; } | expect_stopped import - folder/kept

@@ -13,12 +13,17 @@ while read -r workload limit; do
   original=$(generate | "$PROGRAM" check -)
   restored=$(generate | "$PROGRAM" compress - - | "$PROGRAM" restore - - | "$PROGRAM" check -)
   imported=$(generate | "$PROGRAM" dump - - | "$PROGRAM" import - - | "$PROGRAM" check -)
+  window="--skip $((accesses - 20001)) --count 20000"
+  cut=$(generate | "$PROGRAM" compress - - | "$PROGRAM" restore - - $window | "$PROGRAM" check -)
+  closing=$(generate | "$PROGRAM" dump - - $window | tail -n 1)
   size=$(generate | "$PROGRAM" compress - - | wc -c)
   echo "$workload: $size bytes, $restored"
 
   [ "$restored" = "$original" ]
   [ "$imported" = "compressed ${original#raw }" ]
   [ "${restored%, checksum *}" = "raw trace, $accesses accesses" ]
+  [ "${cut%, checksum *}" = "raw trace, 20000 accesses" ]
+  [ "$closing" = "# end, ${cut#raw trace, }" ]
   [ $((size * 1000 / accesses)) -le "$limit" ]
 done <<END
 sweeps 2

@@ -30,6 +30,9 @@ check_tiny_blocks() { measured check "tiny$1.raw" > /dev/null; }
 compress_tiny_blocks() { measured compress "tiny$1.raw" - | slow_reader; }
 restore_tiny_blocks() { cat "tiny$1.mtz" | measured restore /dev/stdin - | slow_reader; }
 dump_to_slow_reader() { accesses mixed "$1" | measured dump - - | slow_reader; }
+dump_window() {
+  accesses mixed "$1" | measured dump - - --skip "$1"00000 --count "$1"00000 | slow_reader
+}
 import_to_slow_reader() {
   accesses random "$1" | "$PROGRAM" dump - - | measured import - - | slow_reader
 }
@@ -52,7 +55,7 @@ done
 
 for case in generate_to_slow_reader compress_to_slow_reader restore_to_slow_reader \
   compress_to_file check_tiny_blocks compress_tiny_blocks restore_tiny_blocks \
-  dump_to_slow_reader import_to_slow_reader import_comments import_endless_line
+  dump_to_slow_reader dump_window import_to_slow_reader import_comments import_endless_line
 do
   $case $short
   short_peak=$(cat peak)
