@@ -104,6 +104,11 @@ fn send_converted(to: Form, window: Window, is_awaited: Bool) {
   claim before trace_file.Writer.finish(_, _) { conveyor.each_batch returned _ }
   claim before text_file.Writer.finish(_, _) { conveyor.each_batch returned _ }
 
+  // Nor is a window that came up short. The trace's length is only judged once it's known.
+  claim before trace_file.Writer.finish(_, _) { Cutter.finish returned _ }
+  claim before text_file.Writer.finish(_, _) { Cutter.finish returned _ }
+  claim before Cutter.finish(_) { conveyor.each_batch returned _ }
+
   var reader = Reader.new(), cutter = Cutter.new(window)
   writing.send_trace(to, (edit output) => {
     conveyor.each_batch(:incoming, batch => {

@@ -6,6 +6,8 @@ import cli
 import ./access { record_size }
 import ./framing { Records }
 
+part proofs/window
+
 // The comments on these fields are the command line's help.
 pub data Window {
   skip: Size = 0,       // how many accesses to leave out first
@@ -30,6 +32,13 @@ pub fn Cutter.new(window: Window) -> Cutter { Cutter { window } }
 
 // Returns the part of the trace's next block that's in the window, if any of it is.
 pub fn Cutter.cut(edit self, block: Records) -> Records? {
+  // It's just what the window gains by this block.
+  claim every earlier: List<u8> {
+    if earlier.size == old @seen * record_size {
+      @window.part_of(earlier + block.bytes) == @window.part_of(earlier) + bytes_of(result)
+    }
+  }
+
   start = @seen
   @seen = start.checked_add(block.count()) else panic("no trace has 2^63 accesses")
 
