@@ -68,6 +68,7 @@ pub fn TextInput.open(path: Path?) -> TextInput {
 fn read_signature(source: Source) -> (Cursor, List<u8>) {
   var cursor = Cursor {}, signature = [u8(0); signature_size], size = 0
   while size < signature_size {
+    // All that has been read so far is in `signature`.
     invariant 0 <= size <= signature_size, cursor.used() == size
     invariant signature[..size] == cursor.received[..size]
 
