@@ -15,7 +15,7 @@ Build it with `stet release -o out/mtrace`, and put out/ on your PATH.
     mtrace generate - -n 1000000000 | mtrace compress - billion.mtz
     mtrace restore billion.mtz - | mtrace check -
 
-An output file is replaced, but only once the whole new trace is on the disk. The exit code is 1 if the input is damaged, truncated or not a trace, or is a text that breaks a rule. It's 2 for a wrong command line, which includes giving `import` a trace, and 3 if reading or writing fails.
+An output file is replaced, but only once the whole new trace is on the disk. The exit code is 1 if the input is damaged, truncated or not a trace, or is a text that breaks a rule. It's 2 for a wrong command line, which includes giving `import` a trace or asking for a window past a trace's end, and 3 if reading or writing fails.
 
 ## Text
 Other programs should read and write traces as text. `dump` takes a trace in either format, and writes a heading, a line for each access, and a closing line:
@@ -42,6 +42,20 @@ A text whose first line is exactly the heading is a dump. Its closing line is th
 
 **A text without the heading can't be known to be whole.** If its writer stops at the end of a line, what it wrote so far is imported as a trace. So check that every command in such a pipeline succeeded, as `set -o pipefail` does.
 
+## Windows
+`restore` and `dump` can write just a window of a trace. `--skip N` leaves out the first N accesses, and `--count N` writes the next N. They work alone or together, and by default nothing is skipped and all the rest is written.
+
+    mtrace dump trace.mtz sample.txt --skip 5000000 --count 1000000
+
+The window is a trace of its own. Its dump closes with the window's count and checksum, and `restore` keeps the input's blocks, cut down to the window. A count of 0, or skipping exactly all of the accesses, gives an empty trace. To save a window as a compressed trace, use the first of these if the input is compressed, or the second for either format:
+
+    mtrace restore trace.mtz - --skip 5000000 --count 1000000 | mtrace compress - sample.mtz
+    mtrace dump trace.raw - --skip 5000000 --count 1000000 | mtrace import - sample.mtz
+
+If the window reaches past the last access, the run exits with 2 and says how many accesses the trace has. That includes skipping more than there are, even with a count of 0.
+
+All of the input is still read and verified, so a trace is refused even if its damage is outside the window. A small window takes about as long as `check`, wherever it is. If you'll use one often, save it.
+
 ## Size and speed
 These are for 100 million accesses, which take 1.2 GB raw. Each time is the best of three, on four virtual CPUs of a shared Xeon, with the input cached. Generating and compressing save a file, and include its sync. Restoring writes to a pipe that `cat` reads, and the pipe alone takes 0.4 to 0.6 s.
 
@@ -55,7 +69,7 @@ These are for 100 million accesses, which take 1.2 GB raw. Each time is the best
 
 A billion mixed accesses go through either of the pipelines above in 3.6 s. Memory stays at 13 to 16 MB for a compressed trace, 9 MB of which is the predictor, and at about 4 MB for a raw one.
 
-Text takes 28 bytes an access. For 100 million mixed accesses, `dump` takes 1.8 s into a pipe that `cat` reads, and `import` takes 2.4 s from a file. For random ones they take 3.9 s and 3.6 s. Mixed accesses that aren't laid out as in a dump take 4.3 s to import.
+Text takes 28 bytes an access. For 100 million mixed accesses, `dump` takes 1.8 s into a pipe that `cat` reads, and `import` takes 2.4 s from a file. For random ones they take 3.9 s and 3.6 s. Mixed accesses that aren't laid out as in a dump take 4.3 s to import. A window of a million takes 0.2 s to dump from the mixed trace, and 1.2 s from the random one.
 
 Reading, coding and writing each have a thread, and so does parsing a text. On Linux, the thread that reads a pipe keeps to one CPU, and if another mtrace is writing that pipe, its writing thread joins it there (src/pipes.stet).
 
@@ -86,10 +100,17 @@ The claims stand beside the code, and their lemmas are in src/proofs/.
 
 These are about src/text_file.stet and src/lines.stet. That `import` gives them all of its input's bytes is only tested.
 
+**Windows**
+- However a trace's records are cut into blocks, a window has exactly the records at its places, in order. With no skip and no count, that's all of them.
+- A window fails if, and only if, it reaches past the last access, and the failure has the trace's length.
+
+These are about src/window.stet. That `restore` and `dump` give it their options and every block, and write what it returns, is only tested.
+
 **The end of a file**
 - Reading a trace only succeeds once it has sent the block that marks the end, and a further read has given nothing. Reading a text only succeeds once a read has given nothing.
 - A thread only takes its batches to be complete if it gets word that their sender finished, and never after a failure or a cancel.
 - `compress`, `restore`, `dump` and `import` only mark their output as whole once they've had that word. Parsing only succeeds once it has had that word too, and has found that the text may end there.
+- `restore` and `dump` only mark a window as whole once they've asked whether the trace had all of it, and it had. They only ask once all of the input has been found sound.
 
 **Where the proofs stop:** each is about one block, one batch or one thread. That every batch goes from thread to thread in order, and that a sender only says it finished if it did, are only tested. So are writing the output, the processor and the command line.
 
@@ -99,6 +120,7 @@ These are about src/text_file.stet and src/lines.stet. That `import` gives them 
 - Whole traces come back byte for byte, for generated inputs and for every workload.
 - Files that an earlier build saved still open, with the same accesses (src/saved/).
 - Texts are accepted or refused, at the same line, as by a slow, plain version of the rules. An imported trace's blocks are full but for the last.
+- A window's blocks are the input's, cut down and never merged, and damage outside a window is refused as it is without one.
 - The processor makes the same traces as a slow, plain one.
 - Whole files are refused if they're cut short or changed at any byte, have more after their end, or have blocks dropped, repeated or moved. The checksums catch accidents, and not forgery.
 - A kill, a power loss or a failing disk leaves the old output file or the whole new one.
@@ -108,4 +130,4 @@ These are about src/text_file.stet and src/lines.stet. That `import` gives them 
 - Memory stays under 32 MB, and is within 5 MB for a trace that's 15 times as long, even with a slow reader, tiny blocks or an endless line. test/memory.sh is skipped where GNU time or python3 is missing.
 - How much each workload shrinks.
 
-Speed, and the figures for memory under "Size and speed", were measured by hand. slow/billion.sh runs a billion accesses of each workload through every command, in about six minutes.
+Speed, and the figures for memory under "Size and speed", were measured by hand. slow/billion.sh runs a billion accesses of each workload through every command, in about seven minutes.
