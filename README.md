@@ -77,42 +77,41 @@ Reading, coding and writing each have a thread, and so does parsing a text. On L
 Each is described at the top of its file: an access's record in src/access.stet, the blocks and checksums of both kinds of file in src/framing.stet, and the codes in src/codec.stet. src/predictor.stet says what the codes refer to, and src/laps.stet and src/misses.stet apply its rules to whole runs at once.
 
 ## What's proved
+Each proof is about one part of the program. **That the commands join those parts correctly is only tested:** that they give each part their options and all of their input, in order, stop if it fails, and write all that it returns. So are saving the output and generating traces.
+
 The claims stand beside the code, and their lemmas are in src/proofs/.
 
-**Coding**
-- In either format, any block that's written is accepted, and gives back exactly its records. The two sides' predictors start the same, and are the same again after each block.
-- Runs of hits and of misses give the same accesses and state as taking one access at a time, and a block's payload is the one that that would give. These proofs share the rules for one access with the code, so they don't say that the predictions are good, or the same as an earlier build's.
-- No block grows by more than four bytes.
-- No bytes can crash the code that checks a header, or that encodes or decodes a block, or keep it going forever.
+**Compressing and restoring**
 
-**Cutting a file into blocks**
-- However the input's bytes arrive, each batch has the next of them, with none lost or repeated, and lists the blocks that begin there. It takes nothing after the block that marks the end. That the bytes which arrive are the input's own is proved for a regular file that doesn't change, and only tested for a pipe.
-- No batch that's accepted has a block in which one byte of the header or payload has changed. That none of such a block's accesses are passed on first is only tested. The cutting itself never refuses a block that has all arrived with a sound header.
-- No bytes can crash src/reading.stet or src/trace_file.stet, short of an input of 2^63 bytes.
-- No file can make a batch hold more than 400 KB, or list more headers than fit in that.
+A trace is stored in blocks of up to 16,384 accesses.
+- In either format, any block that's written is accepted, and gives back exactly its accesses.
+- The encoder's and the decoder's predictors start the same, and are the same again after each block.
+- The shortcuts for long runs give the same bytes, accesses and predictor as taking one access at a time. That the predictions are good, and the same as an earlier build's, is only tested.
+- No block grows by more than four bytes.
+- No bytes can crash the code that checks a block's header, or that encodes or decodes a block, or keep it going forever.
+
+**Reading a trace**
+- However the input's bytes arrive, they're split into blocks with none lost or repeated. A block that has all arrived with a sound header is never taken to be cut short. That the bytes which arrive are the input's own is proved for a regular file that doesn't change, and only tested for a pipe.
+- A block in which any one byte has changed is refused. That none of its accesses are passed on first is only tested, and so is catching wider damage.
+- Reading only succeeds once it has found the block that marks the end, and a further read has given nothing.
+- No bytes can crash the code that reads blocks, short of an input of 2^63 bytes, or make it hand on more than 400 KB of a file at a time.
 
 **Text**
-- The dump of any records, however they're cut into blocks, is read back as exactly those records, in order, however its bytes arrive.
-- A dump that's cut short at any byte is refused.
-- Whether a text is accepted, and the records that it gives, don't depend on how its bytes arrive.
-- The two quick ways of reading a line agree with the plain one, and no line can crash them. That the plain one follows the rules under "Text" for other tools' lines is only tested.
+- The dump of any accesses, wherever their blocks begin and end, is read back as exactly those accesses, in order.
+- What `dump` wrote is refused if its end is cut off, at any byte.
+- Whether a text is accepted, and the accesses that it gives, don't depend on how its bytes arrive.
+- No line can crash the code that parses it, and its shortcuts agree with the plain way of parsing. That other tools' lines are read by the rules under "Text" is only tested.
 - No text can make `import` keep more than 4097 bytes of a line from one read to the next.
-
-These are about src/text_file.stet and src/lines.stet. That `import` gives them all of its input's bytes is only tested.
+- Reading only succeeds once a read has given nothing. For both texts and traces, it's only tested that a read gives nothing just at the input's end.
 
 **Windows**
-- However a trace's records are cut into blocks, a window has exactly the records at its places, in order. With no skip and no count, that's all of them.
-- A window fails if, and only if, it reaches past the last access, and the failure has the trace's length.
+- A window has exactly the accesses at its places, in order, wherever the trace's blocks begin and end. With no skip and no count, that's all of them.
+- A window of a sound trace is refused if, and only if, it reaches past the last access. The refusal has the trace's length.
 
-These are about src/window.stet. That `restore` and `dump` give it their options and every block, and write what it returns, is only tested.
-
-**The end of a file**
-- Reading a trace only succeeds once it has sent the block that marks the end, and a further read has given nothing. Reading a text only succeeds once a read has given nothing.
-- A thread only takes its batches to be complete if it gets word that their sender finished, and never after a failure or a cancel.
-- `compress`, `restore`, `dump` and `import` only mark their output as whole once they've had that word. Parsing only succeeds once it has had that word too, and has found that the text may end there.
-- `restore` and `dump` only mark a window as whole once they've asked whether the trace had all of it, and it had. They only ask once all of the input has been found sound.
-
-**Where the proofs stop:** each is about one block, one batch or one thread. That every batch goes from thread to thread in order, and that a sender only says it finished if it did, are only tested. So are writing the output, the processor and the command line.
+**Marking an output as whole**
+- `compress`, `restore`, `dump` and `import` only mark their output as whole once the thread that feeds them has said that it finished, and never if it said that it failed, or the wait for it was canceled. That a thread only says it finished if it did is only tested.
+- `import` only finishes parsing once the thread that reads has said so too, and the text may end there.
+- A window is only marked as whole once the trace has been found long enough for it. That's only judged once reading has finished. That every block is checked for damage, even outside the window, is only tested.
 
 **Checked on every run:** each restored block has to match the checksum of the original accesses.
 
@@ -124,7 +123,7 @@ These are about src/window.stet. That `restore` and `dump` give it their options
 - The processor makes the same traces as a slow, plain one.
 - Whole files are refused if they're cut short or changed at any byte, have more after their end, or have blocks dropped, repeated or moved. The checksums catch accidents, and not forgery.
 - A kill, a power loss or a failing disk leaves the old output file or the whole new one.
-- A run never changes its input, however the two files are named or redirected.
+- A run never changes its input, however the two files are named or redirected. The exception is the hidden, unfinished file that a killed run left: saving the same output again removes it, even if it's the input.
 - An output pipe behaves the same by any name, and a signal stops a run that's waiting for one.
 - The threads keep the blocks in order, and report the first damage in a file.
 - Memory stays under 32 MB, and is within 5 MB for a trace that's 15 times as long, even with a slow reader, tiny blocks or an endless line. test/memory.sh is skipped where GNU time or python3 is missing.
