@@ -3,6 +3,7 @@ import crc
 import server/scenarios {
   CommandResult, check_all_or_nothing, read_file_bytes, run_command, write_file,
 }
+import sim
 import ./access { Access }
 import ./plain_text { dump_of }
 import ./samples { Step, accesses_of, generated, records_of }
@@ -411,6 +412,53 @@ test "whatever fails, a dump is the old file or the whole new one" with scenario
     write_file("out", "old")
     check_all_or_nothing("dump raw out")
   })
+}
+
+// The longer text has other accesses from its first line on. So a run can only save the shorter one
+// if it had read all of that before the file grew.
+test "whenever a text grows, import saves all that the file held, or else nothing" with scenarios {
+  set_time_limit(120s)
+  count = each(0, 1, 3)
+  (shorter, longer) = (six_accesses[..count], six_accesses[1..])
+  (is_dump, operation) = (each(false, true), each(1..=most_operations))
+  with_tool(() => {
+    write_file("live", text_of(shorter, is_dump))
+    write_file("out", "old")
+    (result, growth) = sim.pause_at_file_operation(
+      operation,
+      1m,
+      () => run_command("import live out --raw"),
+      _ => write_file("live", text_of(longer, is_dump)),
+    )
+
+    if operation == most_operations { expect growth is none }  // So none was left out.
+
+    saved_file = read_file_bytes("out") else []
+    if result == CommandResult {} {
+      expect saved_file == raw_file_of(shorter) or saved_file == raw_file_of(longer)
+    } else {
+      expect saved_file == "old".bytes
+      is_empty = count == 0 and not is_dump
+      expect growth is not none and result == input_changed
+        or is_empty and result == refusal("it has no accesses")
+    }
+  })
+}
+
+const most_operations = 40
+
+const input_changed = CommandResult {
+  exit_code: 3,
+  stderr: "mtrace: the input changed while it was being read\n",
+}
+
+fn text_of(accesses: [Access], is_dump: Bool) -> Text {
+  if is_dump { return dump_of(accesses) }
+  accesses.map(one => "{plain_text.line_of(one)}\n").join("")
+}
+
+fn raw_file_of(accesses: [Access]) -> List<u8> {
+  if accesses.is_empty() { file_of(:raw, []) } else { file_of(:raw, [records_of(accesses)]) }
 }
 
 // ## Windows
