@@ -15,6 +15,7 @@ None.
 9. A dump that's cut short at any byte is never imported.
 10. A window has exactly the accesses at those places in the trace, in order, wherever its blocks begin and end. One that reaches past the last access fails.
 11. Without `--skip` and `--count`, every command gives the same bytes as it did before there were windows.
+12. A text file that grows while it's being read is never saved as a trace.
 
 ## Other rules
 - An access is an instruction's address, whether it's a store, and the address accessed. It has no width or time.
@@ -30,6 +31,8 @@ None.
 - An output that's named `-`, or is a pipe by any name, gets each block without waiting for more input. `import` has a block once it's full, and has the last once it has read a dump's closing line or another text's end. A window's last block doesn't wait for the rest of the trace to be read, but its end does.
 - SIGINT, SIGTERM and SIGHUP stop a run, even one that's waiting for a pipe, and remove the unfinished output file. Another signal or a power loss can leave it, under a hidden name beside the output, until the next run that saves that output.
 - If a signal or a failure to sync the folder comes just after the output has been replaced, the run fails, but the whole new file stays.
-- An input file is read up to the size that it had when it was opened. If it shrinks meanwhile, that's a failure to read, which exits with 3.
+- A trace file is read up to the size that it had when it was opened. If an input file shrinks meanwhile, that's a failure to read, which exits with 3.
+- Only its size shows that a text file has changed, so it can be touched, renamed or removed during `import`.
+- Lines that are added to a text file during `import` aren't judged, so a bad one still exits with 3. But if some of standard input was read before the run, as many added bytes may be judged, and refused with 1.
 - The same workload and seed give the same trace, and a shorter trace is the start of a longer one.
 - The predictor carries on from block to block, so a compressed trace can only be read from its start.

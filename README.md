@@ -36,6 +36,8 @@ A line has the instruction's address in 8 hex digits, `R` for a load or `W` for 
 
 A refusal says what's wrong, and names the first line that's at fault, if one is.
 
+If a named or redirected file has grown by the time `import` has read it, the run exits with 3 and says that the input changed, unless an earlier line was refused. **A writer that pauses for the whole run can't be noticed,** and nor can what's added once the reading is over. So wait for the writer to finish.
+
 A text whose first line is exactly the heading is a dump. Its closing line is the first that begins `# end,`. That has to be there, be just what `dump` would write for the accesses above it, and be the last line. In any other text those two lines are comments, and there has to be at least one access. So to filter a dump, drop its heading:
 
     mtrace dump trace.mtz - | grep ' W ' | mtrace import - stores.mtz
@@ -119,6 +121,7 @@ A trace is stored in blocks of up to 16,384 accesses.
 - Whole traces come back byte for byte, for generated inputs and for every workload.
 - Files that an earlier build saved still open, with the same accesses (src/saved/).
 - Texts are accepted or refused, at the same line, as by a slow, plain version of the rules. An imported trace's blocks are full but for the last.
+- A text file that grows while it's being read isn't imported, wherever the run has got to and however the file is redirected.
 - A window's blocks are the input's, cut down and never merged, and damage outside a window is refused as it is without one.
 - The processor makes the same traces as a slow, plain one.
 - Whole files are refused if they're cut short or changed at any byte, have more after their end, or have blocks dropped, repeated or moved. The checksums catch accidents, and not forgery.

@@ -207,6 +207,8 @@ fn exit_code_of(command: Command) -> u8 {
       PastEnd(past) => io.report(2, "mtrace: {past}")
       Interrupted(_) => 3  // main is about to end by its signal, so this needs no message.
       io.Error(error) if error.reason is :canceled => 3
+      io.Error(error) if error.reason is :changed =>
+        io.report(3, "mtrace: the input changed while it was being read")
       io.Error(error) => io.report(3, "mtrace: {error}")
     }
   }

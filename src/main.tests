@@ -420,28 +420,35 @@ test "whenever a text grows, import saves all that the file held, or else nothin
   set_time_limit(120s)
   count = each(0, 1, 3)
   (shorter, longer) = (six_accesses[..count], six_accesses[1..])
-  (is_dump, operation) = (each(false, true), each(1..=most_operations))
+  is_dump = each(false, true)
   with_tool(() => {
-    write_file("live", text_of(shorter, is_dump))
-    write_file("out", "old")
-    (result, growth) = sim.pause_at_file_operation(
-      operation,
-      1m,
-      () => run_command("import live out --raw"),
-      _ => write_file("live", text_of(longer, is_dump)),
-    )
+    var was_noticed = false
+    for operation in 1..=most_operations {
+      write_file("live", text_of(shorter, is_dump))
+      write_file("out", "old")
+      (result, growth) = sim.pause_at_file_operation(
+        operation,
+        1m,
+        () => run_command("import live out --raw"),
+        _ => write_file("live", text_of(longer, is_dump)),
+      )
 
-    if operation == most_operations { expect growth is none }  // So none was left out.
+      if operation == most_operations { expect growth is none }  // So none was left out.
 
-    saved_file = read_file_bytes("out") else []
-    if result == CommandResult {} {
-      expect saved_file == raw_file_of(shorter) or saved_file == raw_file_of(longer)
-    } else {
-      expect saved_file == "old".bytes
-      is_empty = count == 0 and not is_dump
-      expect growth is not none and result == input_changed
-        or is_empty and result == refusal("it has no accesses")
+      saved_file = read_file_bytes("out") else []
+      if result == CommandResult {} {
+        expect saved_file == raw_file_of(shorter) or saved_file == raw_file_of(longer)
+      } else {
+        expect saved_file == "old".bytes
+        is_empty = count == 0 and not is_dump
+        expect growth is not none and result == input_changed
+          or is_empty and result == refusal("it has no accesses")
+      }
+
+      if result == input_changed { was_noticed = true }
     }
+
+    expect was_noticed
   })
 }
 

@@ -20,12 +20,24 @@ const least_read = 1 << 14
 
 const text_read = 1 << 18
 
-// A file that grows while it's being read ends at the size that it had when it was opened.
+// A `file` is read up to the size that it had when it was opened.
 type Source =
   | file(io.File, size: Int)
-  | stream(io.File)  // a named pipe or a device
+  | stream(io.File)  // a named pipe, a device, or a file that had no size
   | standard_input
   | ended  // A terminal would wait for more if it were read after its end.
+
+// The size that the source has now, if it's a regular file. Standard input still works on a system
+// that won't say which file it is.
+fn Source.file_size(self) -> Int? {
+  stat: io.Stat? = match self {
+    :file(file, _) | :stream(file) => file.stat()
+    :standard_input => io.stat("/dev/stdin") catch _ { none }
+    :ended => none
+  }
+
+  if stat?.kind == :file { stat?.size } else { none }
+}
 
 // `fetched` counts the bytes that have come from the source. `ahead` has those that are yet to be
 // used. The claims call all that has come `received`.
@@ -36,7 +48,7 @@ type Cursor {
 }
   claim @ahead.size <= @received.size == @fetched, @ahead == @received[@fetched - @ahead.size..]
 
-spec fn Cursor.used(self) -> Int { @fetched - @ahead.size }
+fn Cursor.used(self) -> Int { @fetched - @ahead.size }
 
 pub type Input { source: Source, pub readonly format: Format, start: Cursor }
   claim @start.used() == signature_size, @start.received.starts_with(@format.signature.bytes)
@@ -49,19 +61,21 @@ pub fn Input.open(path: Path?) -> Input {
   Input { source, format, start: cursor }
 }
 
-// An input that's meant to be text. It has a `format` if it begins like a trace instead.
-pub type TextInput { source: Source, pub readonly format: Format?, start: Cursor }
+// An input that's meant to be text. It has a `format` if it begins like a trace instead. If it's a
+// regular file, `file_size` is the size that it had when it was opened.
+pub type TextInput { source: Source, file_size: Int?, pub readonly format: Format?, start: Cursor }
   claim @start.used() == 0
 
 // Opens the file, or standard input if there's no path.
 pub fn TextInput.open(path: Path?) -> TextInput {
   var source = open_source(path)
+  file_size = if source is :file(_, size) { some(size) } else { source.file_size() }
   (cursor, signature) = read_signature(source)
-  if signature.size < signature_size { source = :ended }
+  if signature.size < signature_size and file_size is none { source = :ended }
 
   var start = cursor
   start.put_back(signature)
-  TextInput { source, format: framing.format_of(signature), start }
+  TextInput { source, file_size, format: framing.format_of(signature), start }
 }
 
 // Reads as many bytes as a signature has, or all of an input that's shorter.
@@ -169,20 +183,38 @@ fn read_standard_input(edit into: [u8]) -> Size {
   fail io.Error { path: "standard input", reason }
 }
 
-// Sends all of the text on the incoming belt.
+// Sends all of the text on the incoming belt. A text needn't mark its end, so only a file's size
+// can show that it's still being written.
 pub fn TextInput.send_text(self) {
   claim if succeeds { last Cursor.read returned 0 }
+
+  // The size is looked at after the last read, and hasn't changed.
+  claim after Cursor.read returned 0 { TextInput.has_changed called }
+  claim if succeeds { last TextInput.has_changed returned false }
 
   var cursor = @start
   loop {
     var batch = conveyor.next_empty(:incoming)
     batch.grow_to(text_read)
-    size = cursor.read(@source, edit batch.room(0, text_read))
+
+    // No read goes across the file's old end. So the lines before it are all judged, and what has
+    // been added isn't.
+    left = if @file_size is some(end) and end > cursor.used() { end - cursor.used() } else { 0 }
+    wanted = if left > 0 { min(left, text_read) } else { text_read }
+    size = cursor.read(@source, edit batch.room(0, wanted))
+    if (left == 0 or size == 0) and @has_changed() {
+      fail io.Error { path: "the input", reason: :changed }
+    }
+
     if size == 0 { return }
 
     batch.add_text(size)
     conveyor.send(:incoming, batch)
   }
+}
+
+fn TextInput.has_changed(self) -> Bool {
+  @file_size is not none and @source.file_size() != @file_size
 }
 
 // Sends every block on the incoming belt. It only succeeds if the file ends where it should.
