@@ -384,6 +384,42 @@ test "a refused text leaves the output as it was, and the refusal says why" with
   })
 }
 
+test "a dump with comments and blank lines above it is still checked" with scenarios {
+  with_tool(() => {
+    expect run_command("import - t.mtz", input: "# run 7\n\n# end, 9 accesses\n{example_dump}")
+      == CommandResult {}
+    expect run_command(
+      "import - t.mtz",
+      input: "# run 7\n# mtrace text\n00400000 R 0000550010028fc0\n",
+    ) == refusal("it's a dump that's cut short, with no closing line")
+    expect run_command("dump t.mtz -") == CommandResult { stdout: example_dump }
+
+    lost = example_dump.replace("00400000 R 0000550010028fc0\n", "")
+    write_file("lost.txt", "  # run 7\r\n\t\n{lost}")
+    expect run_command("import lost.txt t.mtz")
+      == refusal("line 5: the closing line isn't the one for the accesses above it")
+
+    expect run_command("import - t.mtz", input: "# nothing ran\n{dump_of([])}") == CommandResult {}
+    expect read_file_bytes("t.mtz") == file_of(:compressed, [])
+  })
+}
+
+test "a heading after an access is a comment" with scenarios {
+  text = """
+    400000 R 10
+    # mtrace text
+    00400000 R 0000550010028fc0
+    # end, 2 accesses, checksum 3c5416162e2c2eb4
+    0040000c W 000055004002dc80
+
+    """
+
+  with_tool(() => {
+    expect run_command("import - t.mtz", input: text) == CommandResult {}
+    expect run_command("check t.mtz").stdout.starts_with("compressed trace, 3 accesses,")
+  })
+}
+
 test "import exits with 2 if it's given a trace" with scenarios {
   format = each(Format.all)
   with_tool(() => {
