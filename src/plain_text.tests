@@ -97,7 +97,7 @@ pub fn verdict_on(text: [u8]) -> Verdict {
   for index, part in parts[..parts.size - 1] {
     line = part.strip_suffix("\r") else part
     if is_closed or line.size > 4096 { return :refused(index + 1) }
-    if index == 0 and line == "# mtrace text".bytes { is_dump = true }
+    if accesses.is_empty() and line == "# mtrace text".bytes { is_dump = true }
     if is_dump and line.starts_with("# end,") {
       if line != closing_line_of(accesses).bytes { return :refused(index + 1) }
       is_closed = true

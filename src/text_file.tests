@@ -35,7 +35,9 @@ test "a dump gives its records back, in blocks that are full but for the last" {
 }
 
 test "a dump that's cut short at any byte is refused" {
-  text = plain_text.dump_of(each(one_access[..0], one_access[..])).replace("\n", each("\n", "\r\n"))
+  labels = each("", "# run 7\n", "\n \t\n # a\n{closing_line_of([])}\n")
+  dump = plain_text.dump_of(each(one_access[..0], one_access[..]))
+  text = "{labels}{dump}".replace("\n", each("\n", "\r\n"))
   piece_size = each(1, 1000)
   expect blocks_in(text, piece_size).size <= 1
   for size in 0..text.size {
@@ -63,8 +65,8 @@ test "a dump's closing line has to be there, be exact and be last" {
   ) fails BadText { flaw: :after_closing_line, line: 4 }
 }
 
-test "unless the first line is exactly the heading, a text only needs an access" {
-  start = each("", "\n{heading}\n", " {heading}\n", "{heading} \n", "{heading}\r\r\n")
+test "unless a line is exactly the heading, a text only needs an access" {
+  start = each("", "\n#\n", " {heading}\n", "{heading} \n", "{heading}\r\r\n")
   expect blocks_in("{start}# end, 9\n4 R 8\n") == [records_of(one_access)]
   expect blocks_in(start) fails BadText { flaw: :no_accesses, line: none }
   expect blocks_in("{start}{closing_line_of([])}\n") fails BadText {
@@ -90,8 +92,21 @@ test "any line may have 4096 bytes before its ending, and no more" {
 // `closing` is the right closing line for the accesses so far.
 type Line = access(Access, Style) | heading | closing | blank | comment(List<u8>) | noise(List<u8>)
 
-fn text_of(has_heading: Bool, all_lines: [(Line, Bool)], is_closed: Bool) -> List<u8> {
+table Label | text: Str {
+  empty     | "\n"
+  blank     | " \t\r\n"
+  comment   | "\t# run 7\n"
+  closing   | "# end, 0 accesses, checksum 0000000000000000\n"
+}
+
+fn text_of(
+  labels: [Label],
+  has_heading: Bool,
+  all_lines: [(Line, Bool)],
+  is_closed: Bool,
+) -> List<u8> {
   var text = List<u8>(), accesses = List<Access>()
+  for label in labels { text.extend(label.text) }
   if has_heading { text.extend("{heading}\n") }
   for (line, has_return) in all_lines {
     match line {
@@ -114,13 +129,14 @@ fn text_of(has_heading: Bool, all_lines: [(Line, Bool)], is_closed: Bool) -> Lis
 }
 
 test "however a text arrives, it gets the plain version's verdict" (
+  labels: List<Label>,
   has_heading: Bool,
   all_lines: List<(Line, Bool)>,
   is_closed: Bool,
   missing: Small,
   piece_size: u8,
 ) {
-  whole = text_of(has_heading, all_lines, is_closed)
+  whole = text_of(labels, has_heading, all_lines, is_closed)
   for text in [whole[..], whole[..max(whole.size - missing, 0)]] {
     match plain_text.verdict_on(text) {
       :imported(accesses) =>

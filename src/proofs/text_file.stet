@@ -23,6 +23,22 @@ spec fn dump_of(records: [u8]) -> [u8] {
   heading.bytes + ['\n'] + lines_of(records) + closing_of(records) + ['\n']
 }
 
+// Whether this is a comment or a blank line, without its line feed, that can go above a dump.
+spec fn is_label(bytes: [u8]) -> Bool {
+  line = content(bytes)
+  first = line.skip(0, ascii_set(" \t"))
+  (first == line.size or line[first] == '#')
+    and not bytes.has('\n')
+    and line.size <= max_line_size
+    and line != heading.bytes
+}
+
+spec fn labeled(labels: [List<u8>], text: [u8]) -> [u8] {
+  decreases labels.size
+
+  if labels.size == 0 { text } else { labels[0] + ['\n'] + labeled(labels[1..], text) }
+}
+
 // ## What a text means
 
 // What some text has come to: its records so far, and the start of its last line.
@@ -149,6 +165,18 @@ proof fn dump_is_imported(records: [u8]) {
   pieces_add_up(at_start(), text, line + ['\n'])
 }
 
+proof fn labels_are_skipped(labels: [List<u8>], text: [u8]) {
+  require every label in labels { is_label(label) }
+  decreases labels.size
+  claim at_start().after(labeled(labels, text)) == at_start().after(text)
+
+  if labels.size > 0 {
+    labels_are_skipped(labels[1..], text)
+    one_line(at_start(), labels[0])
+    pieces_add_up(at_start(), labels[0] + ['\n'], labeled(labels[1..], text))
+  }
+}
+
 // ## A part of a dump isn't
 
 proof fn never_becomes_dump(start: Progress, bytes: [u8]) {
@@ -174,13 +202,17 @@ proof fn records_need_lines(start: Progress, bytes: [u8]) {
   }
 }
 
-// A dump gives exactly its records, and it's refused if it's cut short at any byte.
-pub proof fn only_whole_dump_is_imported(records: [u8], size: Size) {
+// With any labels above it, or none, a dump gives exactly its records, and it's refused if it's cut
+// short at any byte.
+pub proof fn only_whole_dump_is_imported(labels: [List<u8>], records: [u8], size: Size) {
   require records.size % record_size == 0, records.size < 1 << 63
-  claim imported(dump_of(records)) == records
-  claim if size < dump_of(records).size { imported(dump_of(records)[..size]) is none }
+  require every label in labels { is_label(label) }
 
-  text = dump_of(records)
+  spec text = labeled(labels, dump_of(records))
+  claim imported(text) == records
+  claim if size < text.size { imported(text[..size]) is none }
+
+  labels_are_skipped(labels, dump_of(records))
   dump_is_imported(records)
   if size < text.size {
     pieces_add_up(at_start(), text[..size], text[size..])
