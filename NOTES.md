@@ -12,7 +12,7 @@ None.
 6. Loops, sweeps and pointer chases shrink a lot, and no trace grows by more than a few bytes a block.
 7. A file that an earlier build saved still opens, and has the same accesses.
 8. Importing a trace's dump gives exactly that trace's accesses, in order, whatever they are.
-9. A dump that's cut short at any byte is never imported.
+9. A dump that's cut short at any byte is never imported, even with comments above it.
 10. A window has exactly the accesses at those places in the trace, in order, wherever its blocks begin and end. One that reaches past the last access fails.
 11. Without `--skip` and `--count`, every command gives the same bytes as it did before there were windows.
 12. A text file that grows while it's being read is never saved as a trace.

@@ -38,7 +38,7 @@ A refusal says what's wrong, and names the first line that's at fault, if one is
 
 If a named or redirected file has grown by the time `import` has read it, the run exits with 3 and says that the input changed, unless an earlier line was refused. **A writer that pauses for the whole run can't be noticed,** and nor can what's added once the reading is over. So wait for the writer to finish.
 
-A text whose first line is exactly the heading is a dump. Its closing line is the first that begins `# end,`. That has to be there, be just what `dump` would write for the accesses above it, and be the last line. In any other text those two lines are comments, and there has to be at least one access. So to filter a dump, drop its heading:
+A text is a dump if a line that's exactly the heading comes after nothing but comments and blank lines. Those are skipped, but count in line numbers. Its closing line is the first after the heading that begins `# end,`. That has to be there, be just what `dump` would write for the accesses above it, and be the last line. In any other text those two lines are comments, and there has to be at least one access. So to filter a dump, drop its heading:
 
     mtrace dump trace.mtz - | grep ' W ' | mtrace import - stores.mtz
 
@@ -101,6 +101,7 @@ A trace is stored in blocks of up to 16,384 accesses.
 **Text**
 - The dump of any accesses, wherever their blocks begin and end, is read back as exactly those accesses, in order.
 - What `dump` wrote is refused if its end is cut off, at any byte.
+- Both of those still hold with comments and blank lines above the heading.
 - Whether a text is accepted, and the accesses that it gives, don't depend on how its bytes arrive.
 - No line can crash the code that parses it, and its shortcuts agree with the plain way of parsing. That other tools' lines are read by the rules under "Text" is only tested.
 - No text can make `import` keep more than 4097 bytes of a line from one read to the next.

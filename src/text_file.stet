@@ -55,14 +55,14 @@ pub fn Writer.add_block<E>(edit self, records: Records, add: fn([u8]) fails E) {
 // Marks the end. Until then, the output can't be imported.
 pub fn Writer.finish<E>(self, add: fn([u8]) fails E) { add("{closing_line(@total)}\n") }
 
-// What the lines so far have shown the text to be.
-type Stage = no_lines | no_heading | open_dump | closed_dump
+// What the lines so far have shown the text to be. Comments and blank lines leave it undecided.
+type Stage = undecided | no_heading | open_dump | closed_dump
 
 // `partial` is the start of a line whose end is yet to come. `block` has `count` records that are
 // yet to be passed on, and `total` sums up those that have been. The claims call
 // those `passed_on`.
 pub type Reader {
-  stage: Stage = :no_lines,
+  stage: Stage = :undecided,
   line_number: Int = 1,
   partial: List<u8> = [],
   block: Box<[u8; max_count * record_size]> = Box.of([u8(0); max_count * record_size]),
@@ -119,7 +119,7 @@ pub fn Reader.finish<E>(edit self, visit: fn(Records) fails E) {
   match @stage {
     :closed_dump => {}
     :open_dump => fail BadText { flaw: :no_closing_line, line: none }
-    :no_lines | :no_heading => {
+    :undecided | :no_heading => {
       if @count == 0 and @total.count == 0 { fail BadText { flaw: :no_accesses, line: none } }
       @pass_on(@count, visit)
     }
@@ -139,12 +139,11 @@ fn Reader.read_line<E>(edit self, bytes: [u8], visit: fn(Records) fails E) {
   line = without_return(bytes)
   if line.size > max_line_size { fail @refusal(:too_long) }
 
-  if @stage is :no_lines {
-    @stage = if line == heading.bytes { :open_dump } else { :no_heading }
-  }
+  if @stage is :undecided and line == heading.bytes { @stage = :open_dump }
 
   found = lines.parse(line) catch flaw { fail @refusal(flaw) }
   if found is some(next) {
+    if @stage is :undecided { @stage = :no_heading }
     next.store(edit @block[..], @count)
     if @count + 1 < max_count { @count += 1 } else { @pass_on(max_count, visit) }
   } else if @stage is :open_dump and line.starts_with(closing_prefix) {

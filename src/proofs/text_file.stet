@@ -44,7 +44,7 @@ spec fn labeled(labels: [List<u8>], text: [u8]) -> [u8] {
 // What some text has come to: its records so far, and the start of its last line.
 spec data Progress { stage: Stage, records: List<u8>, partial: List<u8> }
 
-spec fn at_start() -> Progress { Progress { stage: :no_lines, records: [], partial: [] } }
+spec fn at_start() -> Progress { Progress { stage: :undecided, records: [], partial: [] } }
 
 spec fn Reader.progress(self) -> Progress {
   Progress {
@@ -65,9 +65,13 @@ spec fn Progress.after_line(self, bytes: [u8]) -> Progress? {
   line = content(bytes)
   if line.size > max_line_size { return none }
 
-  first_stage: Stage = if line == heading.bytes { :open_dump } else { :no_heading }
-  stage = if @stage is :no_lines { first_stage } else { @stage }
   found = lines.parse(line) catch _ { return none }
+  stage: Stage = match @stage {
+    :undecided if line == heading.bytes => :open_dump
+    :undecided if found is not none => :no_heading
+    else => @stage
+  }
+
   if found is some(next) {
     return Progress { stage, records: @records + record_of(next), partial: [] }
   }
@@ -190,15 +194,15 @@ proof fn never_becomes_dump(start: Progress, bytes: [u8]) {
   }
 }
 
-proof fn records_need_lines(start: Progress, bytes: [u8]) {
+proof fn undecided_has_no_records(start: Progress, bytes: [u8]) {
   decreases bytes.size
-  claim if start.after(bytes) is some(end) and end.stage is :no_lines {
-    start.stage is :no_lines and end.records == start.records
+  claim if start.after(bytes) is some(end) and end.stage is :undecided {
+    start.stage is :undecided and end.records == start.records
   }
 
   if bytes.find('\n') is some(end)
       and start.after_line(start.partial + bytes[..end]) is some(next) {
-    records_need_lines(next, bytes[end + 1..])
+    undecided_has_no_records(next, bytes[end + 1..])
   }
 }
 
@@ -216,7 +220,7 @@ pub proof fn only_whole_dump_is_imported(labels: [List<u8>], records: [u8], size
   dump_is_imported(records)
   if size < text.size {
     pieces_add_up(at_start(), text[..size], text[size..])
-    records_need_lines(at_start(), text[..size])
+    undecided_has_no_records(at_start(), text[..size])
     if at_start().after(text[..size]) is some(middle) and middle.stage is :no_heading {
       never_becomes_dump(middle, text[size..])
     }
