@@ -220,6 +220,35 @@ test "files that are named in the wrong order, or twice, are left alone" with sc
   })
 }
 
+test "an input that's the output's unfinished file is left alone" with scenarios {
+  (command, contents) = each(
+    ("compress", six_file(:raw)),
+    ("compress", copy six_file(:raw)[..60]),
+    ("restore", six_file(:compressed)),
+    ("dump", six_file(:raw)),
+    ("import", copy "00400000 R 0000550010028fc0\n0040000c W 000055004002dc80\n".bytes),
+  )
+
+  unfinished = ".t.mtz.ac8791712bb2681c.saving~"
+  with_tool(() => {
+    write_file(unfinished, contents)
+    expect run_command("{command} {unfinished} t.mtz") == CommandResult {
+      exit_code: 2,
+      stderr: "mtrace: the input is the output's unfinished file, which a save would remove\n",
+    }
+
+    expect read_file_bytes(unfinished) == contents and read_file_bytes("t.mtz") is none
+
+    write_file("copy", contents)
+    expect run_command("{command} {unfinished} other.mtz") == run_command("{command} copy again")
+    expect read_file_bytes("other.mtz") == read_file_bytes("again")
+    expect read_file_bytes(unfinished) == contents
+
+    expect run_command("{command} copy t.mtz") == run_command("{command} copy again")
+    expect read_file_bytes(unfinished) is none
+  })
+}
+
 test "whatever fails, the output is the old file or the whole new one" with scenarios {
   set_time_limit(120s)
   command =
