@@ -17,6 +17,8 @@ Build it with `stet release -o out/mtrace`, and put out/ on your PATH.
 
 An output file is replaced, but only once the whole new trace is on the disk. The exit code is 1 if the input is damaged, truncated or not a trace, or is a text that breaks a rule. It's 2 for a wrong command line, which includes giving `import` a trace or asking for a window past a trace's end, and 3 if reading or writing fails.
 
+A run that's killed can leave its unfinished output beside that file, as `.NAME.*.saving~`, and the next save of the same output clears it away. You can read it into any other output. If it's the input for its own, however either is named, linked or redirected, the run exits with 2 and leaves both as they were.
+
 ## Text
 Other programs should read and write traces as text. `dump` takes a trace in either format, and writes a heading, a line for each access, and a closing line:
 
@@ -127,7 +129,7 @@ A trace is stored in blocks of up to 16,384 accesses.
 - The processor makes the same traces as a slow, plain one.
 - Whole files are refused if they're cut short or changed at any byte, have more after their end, or have blocks dropped, repeated or moved. The checksums catch accidents, and not forgery.
 - A kill, a power loss or a failing disk leaves the old output file or the whole new one.
-- A run never changes its input, however the two files are named or redirected. The exception is the hidden, unfinished file that a killed run left: saving the same output again removes it, even if it's the input.
+- A run never changes or removes its input, however the two files are named, linked or redirected, and even if it's the unfinished file that a killed run left.
 - An output pipe behaves the same by any name, and a signal stops a run that's waiting for one.
 - The threads keep the blocks in order, and report the first damage in a file.
 - Memory stays under 32 MB, and is within 5 MB for a trace that's 15 times as long, even with a slow reader, tiny blocks or an endless line. test/memory.sh is skipped where GNU time or python3 is missing.

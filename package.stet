@@ -3,5 +3,8 @@ stet 55 sha384:26ddffcae810c9e652173bd82c143449b901fbec22662ef3d37be99e9c436ea6b
 // All that this program may access. If its code needs more, stet check says what to add.
 limits src/main.stet
   may edit args
-  // Only to tell which files these are, and to lock them if they're pipes (src/pipes.stet).
-  may read /dev/stdin, /dev/stdout
+  // Only to tell which files the standard streams are, to lock them if they're pipes
+  // (src/pipes.stet), and to look for hard links beside the input and the output
+  // (src/unfinished.stet). There's no narrower way to name those folders.
+  may read anything
+  only src/unfinished may use other opt-outs

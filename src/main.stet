@@ -14,6 +14,7 @@ import ./processor { Processor, Workload }
 import ./summary { Summary }
 import ./text_file
 import ./trace_file { Reader }
+import ./unfinished
 import ./window { Cutter, PastEnd, Window }
 import ./writing { Form, destination_of }
 
@@ -60,9 +61,8 @@ fn send_generated(options: Generate) {
   })
 }
 
-// Either of these usually means that the files were named in the wrong order, or one was named
-// twice.
-type Mistake = already(Format) | same_file
+// The first two usually mean that the files were named in the wrong order, or one was named twice.
+type Mistake = already(Format) | same_file | unfinished_file
 
 // Describes the file at the path, or else the one behind the standard stream. A stream still works
 // on a system that won't say which file it is.
@@ -71,12 +71,16 @@ fn stat_of(path: Path?, stream: Path) -> io.Stat? {
   io.stat(stream) catch _ { none }
 }
 
-// Fails if writing the output would change the input. A socket or a terminal can be both, since it
-// doesn't give back what's written to it.
+// Fails if writing the output would change or remove the input. A socket or a terminal can be both,
+// since it doesn't give back what's written to it.
 fn protect_input(input: Path?, output: Path?) {
   (from, to) = (stat_of(input, "/dev/stdin"), stat_of(output, "/dev/stdout"))
   if from is some(source) and to is some(target) and source.is_same_file(target) {
     if source.kind is not :socket | :char_device { fail Mistake.same_file }
+  }
+
+  if unfinished.is_file_of(input else "/dev/stdin", output else "/dev/stdout") {
+    fail Mistake.unfinished_file
   }
 }
 
@@ -204,6 +208,8 @@ fn exit_code_of(command: Command) -> u8 {
       BadText(bad) => io.report(1, "mtrace: the input is refused: {bad}")
       Mistake(:already(format)) => io.report(2, "mtrace: the input is already a {format} trace")
       Mistake(:same_file) => io.report(2, "mtrace: the output would replace the input")
+      Mistake(:unfinished_file) =>
+        io.report(2, "mtrace: the input is the output's unfinished file, which a save would remove")
       PastEnd(past) => io.report(2, "mtrace: {past}")
       Interrupted(_) => 3  // main is about to end by its signal, so this needs no message.
       io.Error(error) if error.reason is :canceled => 3

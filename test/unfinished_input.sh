@@ -54,14 +54,14 @@ hard_output
 # as it was. If it's refused, the output stays as it was too.
 try() {
   expected=$1 line=$2
-  rm -f "$left" "$output" hard_left hard_output other
+  rm -f "$left" "$output" hard_left hard_output plain/hard_output other
   cp "$from" "$left"
   [ $has_output = no ] || echo old > "$output"
   ln -sfn "${left%/*}" folder_link
   ln -sf "$left" left_link
   ln -sf "$output" output_link
   case $line in *hard_left*) ln "$left" hard_left ;; esac
-  case $line in *hard_output*) ln "$output" hard_output ;; esac
+  case $line in *hard_output*) ln "$output" "${line##* }" ;; esac
 
   code=0
   eval "\"\$PROGRAM\" $line" 2> message || code=$?
@@ -79,7 +79,12 @@ try() {
 try_all() {
   command=$1 from=$2 to=$3 ways=$4 other=$5
   echo "$ways_to_read" | while read -r input; do
-    echo "$ways" | while read -r way; do try 2 "$command $input $way"; done
+    echo "$ways" | while read -r way; do
+      # One of the two names has to lead to the folder that the files are in.
+      case $input$way in *hard_left*hard_output*) way="${way%hard_output}plain/hard_output" ;; esac
+      try 2 "$command $input $way"
+    done
+
     try 0 "$command $input $other"
   done
 }
@@ -104,6 +109,14 @@ try_names() {
   try_all dump small text "$ways_to_write" '- > other'
   try_all import text small "$ways_to_write" other
   try_all check raw summary "$ways_to_print" '> other'
+
+  # If neither does, nothing shows that they belong together, and the save removes nothing.
+  cp raw "$left"
+  ln -f "$left" hard_left
+  ln -f "$output" other
+  "$PROGRAM" compress hard_left other
+  cmp raw "$left"
+  cmp small other
 
   # A save that doesn't read the file still clears it away.
   "$PROGRAM" compress raw plain/k
