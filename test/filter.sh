@@ -35,3 +35,28 @@ filter sound
 
 head -c -60 sound > cut
 expect_failure cut "a trace that's cut short"
+
+"$PROGRAM" generate empty -n 0
+expect_failure empty "a trace with no stores"
+
+# Each step in turn fails or is killed, having done none, part or all of its work. A stand-in for
+# its program does that.
+rm bin/mtrace
+for step in "mtrace dump" "grep" "mtrace import"; do
+  for work in : 'real "$@" | head -n 1000' 'head -n 1000 | real "$@"' 'real "$@"'; do
+    for ending in 'exit 2' 'kill -KILL $$'; do
+      for program in "$PROGRAM mtrace" "$(command -v grep) grep"; do
+        name=${program##* }
+        cat > "bin/$name" <<END
+#!/bin/sh
+real() { '${program% *}' "\$@"; }
+case "$name \$1" in "$step"*) $work; $ending ;; esac
+real "\$@"
+END
+        chmod +x "bin/$name"
+      done
+
+      expect_failure sound "$step, $work, $ending" < /dev/null
+    done
+  done
+done
