@@ -40,11 +40,18 @@ A refusal says what's wrong, and names the first line that's at fault, if one is
 
 If a named or redirected file has grown by the time `import` has read it, the run exits with 3 and says that the input changed, unless an earlier line was refused. **A writer that pauses for the whole run can't be noticed,** and nor can what's added once the reading is over. So wait for the writer to finish.
 
-A text is a dump if a line that's exactly the heading comes after nothing but comments and blank lines. Those are skipped, but count in line numbers. Its closing line is the first after the heading that begins `# end,`. That has to be there, be just what `dump` would write for the accesses above it, and be the last line. In any other text those two lines are comments, and there has to be at least one access. So to filter a dump, drop its heading:
+A text is a dump if a line that's exactly the heading comes after nothing but comments and blank lines. Those are skipped, but count in line numbers. Its closing line is the first after the heading that begins `# end,`. That has to be there, be just what `dump` would write for the accesses above it, and be the last line. In any other text those two lines are comments, and there has to be at least one access.
 
-    mtrace dump trace.mtz - | grep ' W ' | mtrace import - stores.mtz
+**A text without the heading can't be known to be whole.** If its writer stops at the end of a line, what it wrote so far is imported as a trace. A filter has to drop the heading, so import under a new name, and rename that only once every step has succeeded:
 
-**A text without the heading can't be known to be whole.** If its writer stops at the end of a line, what it wrote so far is imported as a trace. So check that every command in such a pipeline succeeded, as `set -o pipefail` does.
+    bash -e -o pipefail -c '
+      new=$(mktemp -d stores.XXXXXX)
+      trap "rm -r $new" EXIT
+      mtrace dump trace.mtz - | grep " W " | mtrace import - $new/trace
+      mv $new/trace stores.mtz
+    '
+
+The text is never stored. If any step fails, or no access matches, this fails and leaves stores.mtz as it was.
 
 ## Windows
 `restore` and `dump` can write just a window of a trace. `--skip N` leaves out the first N accesses, and `--count N` writes the next N. They work alone or together, and by default nothing is skipped and all the rest is written.
@@ -131,6 +138,7 @@ A trace is stored in blocks of up to 16,384 accesses.
 - A kill, a power loss or a failing disk leaves the old output file or the whole new one.
 - A run never changes or removes its input, however the two files are named, linked or redirected, and even if it's the unfinished file that a killed run left.
 - An output pipe behaves the same by any name, and a signal stops a run that's waiting for one.
+- The filter under "Text", run as it's shown, leaves its output as it was if a step fails or is killed.
 - The threads keep the blocks in order, and report the first damage in a file.
 - Memory stays under 32 MB, and is within 5 MB for a trace that's 15 times as long, even with a slow reader, tiny blocks or an endless line. test/memory.sh is skipped where GNU time or python3 is missing.
 - How much each workload shrinks.
