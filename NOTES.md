@@ -9,7 +9,7 @@ None.
 3. A damaged or truncated file is refused, even if only a sound window of it is asked for, and never crashes the program.
 4. A run that fails never leaves part of a trace that passes for the whole.
 5. Memory doesn't grow with the trace, and tens of millions of accesses go through each second.
-6. Loops, sweeps and pointer chases shrink a lot, and no trace grows by more than a few bytes a block.
+6. The generated workloads' loops, sweeps and pointer chases shrink a lot, though an imported trace's may not. No trace grows by more than a few bytes a block.
 7. A file that an earlier build saved still opens, and has the same accesses.
 8. Importing a trace's dump gives exactly that trace's accesses, in order, whatever they are.
 9. A dump that's cut short at any byte is never imported, even with comments above it.

@@ -84,6 +84,13 @@ Text takes 28 bytes an access. For 100 million mixed accesses, `dump` takes 1.8 
 
 Reading, coding and writing each have a thread, and so does parsing a text. On Linux, the thread that reads a pipe keeps to one CPU, and if another mtrace is writing that pipe, its writing thread joins it there (src/pipes.stet).
 
+## Traces that shrink less
+The generated loops, sweeps and chases shrink a lot. An imported trace may not, since the predictor's tables have fixed sizes. Every access still comes back. These are the known limits:
+- **Instructions that share a table entry** spoil each other's strides. There are 4,096 entries, picked by a hash of the instruction's address. If 400000 and 400a18 take turns to sweep distant arrays, two million accesses only shrink from 24 MB to 12 MB. With the second at 400a1c, they take 2,518 bytes.
+- **One instruction that alternates between arrays** has no steady stride, unless the arrays have the same one. Those two sweeps also take 12 MB if one instruction does both.
+- **Very long loops** crowd the tables. One loop of 256 strided instructions shrank about 4,000 times, one of 1,000 about 9 times, and one of 10,000 by little more than half.
+- **Very long lists** outgrow the table of links, which has about a million entries. Once it had been learned, a shuffled list of half a million 64-byte nodes took next to nothing to walk again, but one of a million took 2 bytes an access.
+
 ## The formats
 Each is described at the top of its file: an access's record in src/access.stet, the blocks and checksums of both kinds of file in src/framing.stet, and the codes in src/codec.stet. src/predictor.stet says what the codes refer to, and src/laps.stet and src/misses.stet apply its rules to whole runs at once.
 
@@ -141,6 +148,6 @@ A trace is stored in blocks of up to 16,384 accesses.
 - The filter under "Text", run as it's shown, leaves its output as it was if a step fails or is killed.
 - The threads keep the blocks in order, and report the first damage in a file.
 - Memory stays under 32 MB, and is within 5 MB for a trace that's 15 times as long, even with a slow reader, tiny blocks or an endless line. test/memory.sh is skipped where GNU time or python3 is missing.
-- How much each workload shrinks.
+- How much each workload shrinks, and the sizes of the two sweeps under "Traces that shrink less".
 
-Speed, and the figures for memory under "Size and speed", were measured by hand. slow/billion.sh runs a billion accesses of each workload through every command, in about seven minutes.
+Speed, the figures for memory under "Size and speed", and those for long loops and lists were measured by hand. slow/billion.sh runs a billion accesses of each workload through every command, in about seven minutes.
