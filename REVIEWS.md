@@ -1,5 +1,13 @@
 # Reviews
 
+The owner settled all of the questions below on 2027-01-07. README.md and NOTES.md have today's rules.
+- A text file that grows during `import` is a failure to read.
+- A heading counts if only comments and blank lines are above it.
+- An input wins over the clearing away of an unfinished file.
+- `import` still can't know that a filter's text is short, and README.md has a safe way to filter.
+- Only the generated workloads are promised to shrink a lot.
+- A small window still reads the whole trace.
+
 ## 2027-01-06, at f5ca23a
 No bug was found.
 
