@@ -9,6 +9,7 @@ import ./conveyor { Belts, Conveyor, Interrupted }
 import ./damage { BadText, Damaged }
 import ./framing { Format, Records, max_count }
 import ./reading { Input, TextInput }
+import ./operand { Operand }
 import ./pipes
 import ./processor { Processor, Workload }
 import ./summary { Summary }
@@ -42,9 +43,9 @@ Command is cli.Cli
 Generate is cli.Cli { accesses as "-n --accesses", workload as "-w --workload" }
 Import is cli.Cli
 
-fn generate(output: cli.FileOrDash, options: Generate) {
+fn generate(output: Operand, options: Generate) {
   cores.each(2, stage => match stage {
-    0 => writing.save(destination_of(output.path()))
+    0 => writing.save(destination_of(output))
     else => send_generated(options)
   })
 }
@@ -64,33 +65,24 @@ fn send_generated(options: Generate) {
 // The first two usually mean that the files were named in the wrong order, or one was named twice.
 type Mistake = already(Format) | same_file | unfinished_file
 
-// Describes the file at the path, or else the one behind the standard stream. A stream still works
-// on a system that won't say which file it is.
-fn stat_of(path: Path?, stream: Path) -> io.Stat? {
-  if path is some(name) { return io.stat(name) }
-  io.stat(stream) catch _ { none }
-}
-
 // Fails if writing the output would change or remove the input. A socket or a terminal can be both,
 // since it doesn't give back what's written to it.
-fn protect_input(input: Path?, output: Path?) {
-  (from, to) = (stat_of(input, "/dev/stdin"), stat_of(output, "/dev/stdout"))
+fn protect_input(input: Operand, output: Operand) {
+  (from, to) = (input.stat(), output.stat())
   if from is some(source) and to is some(target) and source.is_same_file(target) {
     if source.kind is not :socket | :char_device { fail Mistake.same_file }
   }
 
-  if unfinished.is_file_of(input else "/dev/stdin", output else "/dev/stdout") {
-    fail Mistake.unfinished_file
-  }
+  if unfinished.is_file_of(input.path(), output.path()) { fail Mistake.unfinished_file }
 }
 
 // Rewrites a window of a trace in another form, with the same blocks, cut down to the window.
-fn convert(input: cli.FileOrDash, output: cli.FileOrDash, form: Form, window: Window) {
-  protect_input(input.path(), output.path())
-  trace = Input.open(input.path())
+fn convert(input: Operand, output: Operand, form: Form, window: Window) {
+  protect_input(input, output)
+  trace = Input.open(input)
   if form == :blocks(trace.format) { fail Mistake.already(trace.format) }
 
-  destination = destination_of(output.path())
+  destination = destination_of(output)
   cores.each(3, stage => match stage {
     0 => writing.save(destination)
     1 => send_converted(form, window, destination.is_awaited())
@@ -98,8 +90,8 @@ fn convert(input: cli.FileOrDash, output: cli.FileOrDash, form: Form, window: Wi
   })
 }
 
-fn send_input(input: cli.FileOrDash, send: fn() fails Damaged | io.Error | Interrupted) {
-  pipes.as_reader(input.path() else "/dev/stdin", () => conveyor.feed(:incoming, () => send()))
+fn send_input(input: Operand, send: fn() fails Damaged | io.Error | Interrupted) {
+  pipes.as_reader(input.path(), () => conveyor.feed(:incoming, () => send()))
 }
 
 // What follows the window is still read, since a damaged trace has to be refused.
@@ -129,12 +121,12 @@ fn send_converted(to: Form, window: Window, is_awaited: Bool) {
   })
 }
 
-fn import_text(input: cli.FileOrDash, output: cli.FileOrDash, options: Import) {
-  protect_input(input.path(), output.path())
-  text = TextInput.open(input.path())
+fn import_text(input: Operand, output: Operand, options: Import) {
+  protect_input(input, output)
+  text = TextInput.open(input)
   if text.format is some(format) { fail Mistake.already(format) }
 
-  destination = destination_of(output.path())
+  destination = destination_of(output)
   cores.each(4, stage => match stage {
     0 => writing.save(destination)
     1 => send_imported(if options.raw { :raw } else { :compressed }, destination.is_awaited())
@@ -170,9 +162,9 @@ fn send_imported(to: Format, is_awaited: Bool) {
   }))
 }
 
-fn check(input: cli.FileOrDash) {
-  protect_input(input.path(), output: none)
-  trace = Input.open(input.path())
+fn check(input: Operand) {
+  protect_input(input, :standard_output)
+  trace = Input.open(input)
   cores.each(2, stage => match stage {
     0 => print_summary(trace.format)
     else => send_input(input, () => trace.send_blocks())
@@ -191,12 +183,16 @@ fn print_summary(format: Format) {
 fn run(command: Command) {
   with Conveyor = Belts.new() {
     match command {
-      :generate(output, options) => generate(output, options)
-      :compress(input, output) => convert(input, output, :blocks(:compressed), Window {})
-      :restore(input, output, window) => convert(input, output, :blocks(:raw), window)
-      :check(input) => check(input)
-      :dump(input, output, window) => convert(input, output, :text, window)
-      :import(input, output, options) => import_text(input, output, options)
+      :generate(output, options) => generate(Operand.output(output), options)
+      :compress(input, output) =>
+        convert(Operand.input(input), Operand.output(output), :blocks(:compressed), Window {})
+      :restore(input, output, window) =>
+        convert(Operand.input(input), Operand.output(output), :blocks(:raw), window)
+      :check(input) => check(Operand.input(input))
+      :dump(input, output, window) =>
+        convert(Operand.input(input), Operand.output(output), :text, window)
+      :import(input, output, options) =>
+        import_text(Operand.input(input), Operand.output(output), options)
     }
   }
 }
@@ -224,9 +220,11 @@ fn exit_code_of(command: Command) -> u8 {
 
 fn Command.saves_file(self) -> Bool {
   match self {
-    :generate(output, _) | :compress(_, output) | :restore(_, output, _) =>
-      destination_of(output.path()) is :file(_)
-    :dump(_, output, _) | :import(_, output, _) => destination_of(output.path()) is :file(_)
+    :generate(output, _)
+      | :compress(_, output)
+      | :restore(_, output, _)
+      | :dump(_, output, _)
+      | :import(_, output, _) => destination_of(Operand.output(output)) is :file(_)
     :check(_) => false
   }
 }

@@ -8,6 +8,7 @@ import ./batch { Batch }
 import ./conveyor
 import ./damage { Damaged, Problem }
 import ./framing { Blocks, Chain, Format, header_size, signature_size }
+import ./operand { Operand }
 import ./trace_file { Offset, Reader, offset_after }
 
 part proofs/reading
@@ -27,12 +28,11 @@ type Source =
   | standard_input
   | ended  // A terminal would wait for more if it were read after its end.
 
-// The size that the source has now, if it's a regular file. Standard input still works on a system
-// that won't say which file it is.
+// The size that the source has now, if it's a regular file.
 fn Source.file_size(self) -> Int? {
   stat: io.Stat? = match self {
     :file(file, _) | :stream(file) => file.stat()
-    :standard_input => io.stat("/dev/stdin") catch _ { none }
+    :standard_input => Operand.standard_input.stat()
     :ended => none
   }
 
@@ -53,9 +53,9 @@ fn Cursor.used(self) -> Int { @fetched - @ahead.size }
 pub type Input { source: Source, pub readonly format: Format, start: Cursor }
   claim @start.used() == signature_size, @start.received.starts_with(@format.signature.bytes)
 
-// Opens the file, or standard input if there's no path, and reads its signature.
-pub fn Input.open(path: Path?) -> Input {
-  source = open_source(path)
+// Opens the input, and reads its signature.
+pub fn Input.open(operand: Operand) -> Input {
+  source = open_source(operand)
   (cursor, signature) = read_signature(source)
   format = framing.format_of(signature) else fail Damaged { problem: :not_a_trace, offset: 0 }
   Input { source, format, start: cursor }
@@ -66,9 +66,8 @@ pub fn Input.open(path: Path?) -> Input {
 pub type TextInput { source: Source, file_size: Int?, pub readonly format: Format?, start: Cursor }
   claim @start.used() == 0
 
-// Opens the file, or standard input if there's no path.
-pub fn TextInput.open(path: Path?) -> TextInput {
-  var source = open_source(path)
+pub fn TextInput.open(operand: Operand) -> TextInput {
+  var source = open_source(operand)
   file_size = if source is :file(_, size) { some(size) } else { source.file_size() }
   (cursor, signature) = read_signature(source)
   if signature.size < signature_size and file_size is none { source = :ended }
@@ -94,8 +93,8 @@ fn read_signature(source: Source) -> (Cursor, List<u8>) {
   (cursor, copy signature[..size])
 }
 
-fn open_source(path: Path?) -> Source {
-  opened: io.File? = if path is some(name) { io.open(name) } else { io.open_stdin() }
+fn open_source(operand: Operand) -> Source {
+  opened: io.File? = if operand is :named(path) { io.open(path) } else { io.open_stdin() }
   file = take opened else return :standard_input
   stat = file.stat()
   if stat.kind is :file and stat.size > 0 { :file(file, stat.size) } else { :stream(file) }

@@ -7,6 +7,7 @@ import ./batch { Batch }
 import ./conveyor { Interrupted }
 import ./damage { BadText, Damaged }
 import ./framing { Format, Records }
+import ./operand { Operand }
 import ./pipes
 import ./text_file
 import ./trace_file
@@ -96,9 +97,9 @@ pub type Destination = file(Path) | standard_output | pipe(Path) | device(Path)
 // Whether another program may be waiting for each block.
 pub fn Destination.is_awaited(self) -> Bool { self is :standard_output | :pipe(_) }
 
-// What the path leads to, or standard output if there's no path.
-pub fn destination_of(path: Path?) -> Destination {
-  name = path else return :standard_output
+// What the output leads to.
+pub fn destination_of(output: Operand) -> Destination {
+  :named(name) = output else return :standard_output
   stat = io.stat(name) catch _ { none }  // If it can't be looked at, saving will say why.
   match stat?.kind else :file {
     :pipe | :socket => if is_standard_output(name) { :standard_output } else { :pipe(name) }
@@ -108,13 +109,14 @@ pub fn destination_of(path: Path?) -> Destination {
 }
 
 fn is_standard_output(path: Path) -> Bool {
-  io.is_same_file(path, "/dev/stdout") catch _ { false }
+  io.is_same_file(path, Operand.standard_output.path()) catch _ { false }
 }
 
 // Writes what's sent on the outgoing belt.
 pub fn save(destination: Destination) {
   match destination {
-    :standard_output => write_in_order("/dev/stdout", bytes => io.write_stdout(bytes))
+    :standard_output =>
+      write_in_order(Operand.standard_output.path(), bytes => io.write_stdout(bytes))
     :pipe(path) => {
       pipe = file_changes.create(path)  // `save_or_print` would hold bytes back in its buffer.
       write_in_order(path, bytes => pipe.add(bytes))
