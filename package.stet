@@ -5,6 +5,6 @@ limits src/main.stet
   may edit args
   // Only to tell which files the standard streams are, to lock them if they're pipes
   // (src/pipes.stet), and to look for hard links beside the input and the output
-  // (src/unfinished.stet). There's no narrower way to name those folders.
+  // (src/protection.stet). There's no narrower way to name those folders.
   may read anything
-  only src/unfinished may use other opt-outs
+  only src/protection may use other opt-outs

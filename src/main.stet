@@ -12,10 +12,10 @@ import ./reading { Input, TextInput }
 import ./operand { Operand }
 import ./pipes
 import ./processor { Processor, Workload }
+import ./protection { Clash, protect_input }
 import ./summary { Summary }
 import ./text_file
 import ./trace_file { Reader }
-import ./unfinished
 import ./window { Cutter, PastEnd, Window }
 import ./writing { Form, destination_of }
 
@@ -62,25 +62,15 @@ fn send_generated(options: Generate) {
   })
 }
 
-// The first two usually mean that the files were named in the wrong order, or one was named twice.
-type Mistake = already(Format) | same_file | unfinished_file
-
-// Fails if writing the output would change or remove the input. A socket or a terminal can be both,
-// since it doesn't give back what's written to it.
-fn protect_input(input: Operand, output: Operand) {
-  (from, to) = (input.stat(), output.stat())
-  if from is some(source) and to is some(target) and source.is_same_file(target) {
-    if source.kind is not :socket | :char_device { fail Mistake.same_file }
-  }
-
-  if unfinished.is_file_of(input.path(), output.path()) { fail Mistake.unfinished_file }
-}
+// The input is already a trace in this format. That usually means that the files were named in the
+// wrong order.
+data Already { format: Format }
 
 // Rewrites a window of a trace in another form, with the same blocks, cut down to the window.
 fn convert(input: Operand, output: Operand, form: Form, window: Window) {
   protect_input(input, output)
   trace = Input.open(input)
-  if form == :blocks(trace.format) { fail Mistake.already(trace.format) }
+  if form == :blocks(trace.format) { fail Already { format: trace.format } }
 
   destination = destination_of(output)
   cores.each(3, stage => match stage {
@@ -124,7 +114,7 @@ fn send_converted(to: Form, window: Window, is_awaited: Bool) {
 fn import_text(input: Operand, output: Operand, options: Import) {
   protect_input(input, output)
   text = TextInput.open(input)
-  if text.format is some(format) { fail Mistake.already(format) }
+  if text.format is some(format) { fail Already { format } }
 
   destination = destination_of(output)
   cores.each(4, stage => match stage {
@@ -202,9 +192,9 @@ fn exit_code_of(command: Command) -> u8 {
     return match failure {
       Damaged(damaged) => io.report(1, "mtrace: the input is refused: {damaged}")
       BadText(bad) => io.report(1, "mtrace: the input is refused: {bad}")
-      Mistake(:already(format)) => io.report(2, "mtrace: the input is already a {format} trace")
-      Mistake(:same_file) => io.report(2, "mtrace: the output would replace the input")
-      Mistake(:unfinished_file) =>
+      Already(already) => io.report(2, "mtrace: the input is already a {already.format} trace")
+      Clash(:same_file) => io.report(2, "mtrace: the output would replace the input")
+      Clash(:unfinished_file) =>
         io.report(2, "mtrace: the input is the output's unfinished file, which a save would remove")
       PastEnd(past) => io.report(2, "mtrace: {past}")
       Interrupted(_) => 3  // main is about to end by its signal, so this needs no message.

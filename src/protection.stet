@@ -1,5 +1,4 @@
-// Tells whether an input is an output's unfinished file. A save writes to a hidden file beside its
-// output, which a kill leaves behind. The output's next save removes that, even if it's being read.
+// Keeps a run from changing or removing its input.
 //
 // This is the only code that looks at files which the command line doesn't name, and it only looks
 // at their names and details.
@@ -9,11 +8,27 @@ import fnv
 import io
 import system
 import unix { Metadata }
+import ./operand { Operand }
 
-// Either path may be a link, or a standard stream's.
-pub fn is_file_of(input: Path, output: Path) -> Bool {
+// What the input is to the output, if writing that would harm it.
+pub type Clash = same_file | unfinished_file
+
+// Fails if writing the output would change or remove the input. A socket or a terminal can be both,
+// since it doesn't give back what's written to it.
+pub fn protect_input(input: Operand, output: Operand) {
   claim never uses files except [files.read]
 
+  (from, to) = (input.stat(), output.stat())
+  if from is some(source) and to is some(target) and source.is_same_file(target) {
+    if source.kind is not :socket | :char_device { fail Clash.same_file }
+  }
+
+  if is_unfinished_file(input.path(), output.path()) { fail Clash.unfinished_file }
+}
+
+// A save writes to a hidden file beside its output, which a kill leaves behind. The output's next
+// save removes that, even if it's being read. Either path may be a link, or a standard stream's.
+fn is_unfinished_file(input: Path, output: Path) -> Bool {
   (some(source), some(target)) = (Place.of(input), Place.of(output)) else return false
   for folder in [target.folder, source.folder] {
     for hidden in source.names_in(folder, name => name.ends_with(suffix)) {
