@@ -1,22 +1,17 @@
 // The command line of mtrace.
 
 import cli
-import cores
 import io
 import sockets
-import ./access { record_size }
 import ./conveyor { Belts, Conveyor, Interrupted }
 import ./damage { BadText, Damaged }
-import ./framing { Format, Records, max_count }
-import ./reading { Input, TextInput }
+import ./framing { Format }
 import ./operand { Operand }
-import ./pipes
-import ./processor { Processor, Workload }
+import ./pipelines
+import ./processor { Workload }
 import ./protection { Clash, protect_input }
-import ./summary { Summary }
-import ./text_file
-import ./trace_file { Reader }
-import ./window { Cutter, PastEnd, Window }
+import ./reading { Input, TextInput }
+import ./window { PastEnd, Window }
 import ./writing { Form, destination_of }
 
 // Generates, compresses, restores, checks, dumps and imports memory traces. A file that's named -
@@ -44,71 +39,19 @@ Generate is cli.Cli { accesses as "-n --accesses", workload as "-w --workload" }
 Import is cli.Cli
 
 fn generate(output: Operand, options: Generate) {
-  cores.each(2, stage => match stage {
-    0 => writing.save(destination_of(output))
-    else => send_generated(options)
-  })
-}
-
-fn send_generated(options: Generate) {
-  var processor = Processor.new(options.workload, options.seed)
-  var records = List.filled(max_count * record_size, u8(0))
-  writing.send_trace(:blocks(:raw), (edit output) => {
-    for done in 0..options.accesses by max_count {
-      size = min(options.accesses - done, max_count) * record_size
-      processor.fill(edit records[..size])
-      output.add_block(Records { bytes: records[..size] })
-    }
-  })
+  pipelines.generate(destination_of(output), options.workload, options.seed, options.accesses)
 }
 
 // The input is already a trace in this format. That usually means that the files were named in the
 // wrong order.
 data Already { format: Format }
 
-// Rewrites a window of a trace in another form, with the same blocks, cut down to the window.
 fn convert(input: Operand, output: Operand, form: Form, window: Window) {
   protect_input(input, output)
   trace = Input.open(input)
   if form == :blocks(trace.format) { fail Already { format: trace.format } }
 
-  destination = destination_of(output)
-  cores.each(3, stage => match stage {
-    0 => writing.save(destination)
-    1 => send_converted(form, window, destination.is_awaited())
-    else => send_input(input, () => trace.send_blocks())
-  })
-}
-
-fn send_input(input: Operand, send: fn() fails Damaged | io.Error | Interrupted) {
-  pipes.as_reader(input.path(), () => conveyor.feed(:incoming, () => send()))
-}
-
-// What follows the window is still read, since a damaged trace has to be refused.
-fn send_converted(to: Form, window: Window, is_awaited: Bool) {
-  // The output is only marked as whole once all of the input has been read and found sound.
-  claim before trace_file.Writer.finish(_, _) { conveyor.each_batch returned _ }
-  claim before text_file.Writer.finish(_, _) { conveyor.each_batch returned _ }
-
-  // Nor is a window that came up short. The trace's length is only judged once it's known.
-  claim before trace_file.Writer.finish(_, _) { Cutter.finish returned _ }
-  claim before text_file.Writer.finish(_, _) { Cutter.finish returned _ }
-  claim before Cutter.finish(_) { conveyor.each_batch returned _ }
-
-  var reader = Reader.new(), cutter = Cutter.new(window)
-  writing.send_trace(to, (edit output) => {
-    conveyor.each_batch(:incoming, batch => {
-      reader.each_block(batch, block => {
-        if cutter.cut(block) is some(records) { output.add_block(records) }
-      })
-
-      // The next program in a pipeline gets what there is, while this one waits for more, or reads
-      // what follows the window.
-      if is_awaited and (cutter.is_done() or conveyor.is_idle(:incoming)) { output.flush() }
-    })
-
-    cutter.finish()
-  })
+  pipelines.convert(input, trace, destination_of(output), form, window)
 }
 
 fn import_text(input: Operand, output: Operand, options: Import) {
@@ -116,58 +59,13 @@ fn import_text(input: Operand, output: Operand, options: Import) {
   text = TextInput.open(input)
   if text.format is some(format) { fail Already { format } }
 
-  destination = destination_of(output)
-  cores.each(4, stage => match stage {
-    0 => writing.save(destination)
-    1 => send_imported(if options.raw { :raw } else { :compressed }, destination.is_awaited())
-    2 => conveyor.feed(:parsed, () => send_parsed())
-    else => send_input(input, () => text.send_text())
-  })
-}
-
-// Parsing a random trace takes as long as compressing it, so each has a thread.
-fn send_parsed() {
-  // It only succeeds once all of the text has been read, and may end there.
-  claim if succeeds { text_file.Reader.finish returned _ }
-  claim before text_file.Reader.finish(_, _) { conveyor.each_batch returned _ }
-
-  var reader = text_file.Reader.new()
-  conveyor.each_batch(:incoming, batch => reader.add(batch.bytes[..batch.size], send_records))
-  reader.finish(send_records)
-}
-
-fn send_records(records: Records) {
-  var batch = conveyor.next_empty(:parsed)
-  _ = batch.add(records.bytes, full_size: records.bytes.size)
-  conveyor.send(:parsed, batch)
-}
-
-fn send_imported(to: Format, is_awaited: Bool) {
-  // The output is only marked as whole once all of the text has been found sound.
-  claim before trace_file.Writer.finish(_, _) { conveyor.each_batch returned _ }
-
-  writing.send_trace(:blocks(to), (edit output) => conveyor.each_batch(:parsed, batch => {
-    output.add_block(Records { bytes: batch.bytes[..batch.size] })
-    if is_awaited and conveyor.is_idle(:parsed) { output.flush() }
-  }))
+  to: Format = if options.raw { :raw } else { :compressed }
+  pipelines.import_text(input, text, destination_of(output), to)
 }
 
 fn check(input: Operand) {
   protect_input(input, :standard_output)
-  trace = Input.open(input)
-  cores.each(2, stage => match stage {
-    0 => print_summary(trace.format)
-    else => send_input(input, () => trace.send_blocks())
-  })
-}
-
-fn print_summary(format: Format) {
-  var total = Summary {}, reader = Reader.new()
-  conveyor.each_batch(:incoming, batch => reader.each_block(batch, records => {
-    total = total.after(records.bytes)
-  }))
-
-  io.write_stdout("{format} trace, {total}\n")
+  pipelines.check(input, Input.open(input))
 }
 
 fn run(command: Command) {

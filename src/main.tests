@@ -4,10 +4,11 @@ import server/scenarios {
   CommandResult, check_all_or_nothing, read_file_bytes, run_command, write_file,
 }
 import sim
-import ./access { Access }
+import ./access { Access, record_size }
 import ./plain_text { dump_of }
 import ./samples { Step, accesses_of, generated, records_of }
-import ./framing { Format, header_size, signature_size }
+import ./framing { Format, Records, header_size, max_count, signature_size }
+import ./trace_file
 
 fn with_tool(scene: fn()) { scenarios.run(main, autostart: false, scene) }
 
