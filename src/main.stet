@@ -12,7 +12,7 @@ import ./processor { Workload }
 import ./protection { Clash, protect_input }
 import ./reading { Input, TextInput }
 import ./window { PastEnd, Window }
-import ./writing { Form, destination_of }
+import ./writing { Destination, Form, destination_of }
 
 // Generates, compresses, restores, checks, dumps and imports memory traces. A file that's named -
 // is standard input or output.
@@ -38,8 +38,23 @@ Command is cli.Cli
 Generate is cli.Cli { accesses as "-n --accesses", workload as "-w --workload" }
 Import is cli.Cli
 
+// Finds where the output leads, and has `write` write there. Opening an input may take any time, so
+// do that first.
+fn write_to<E>(output: Operand, write: fn(Destination) fails E) {
+  destination = destination_of(output)
+
+  // With nothing to clean up, a signal ends the run at once. One that was caught would go unnoticed
+  // while a pipe or a terminal held up the output.
+  if destination is not :file(_) { return write(destination) }
+
+  // Catching these lets a save remove its unfinished file, which may have gigabytes in it. If that
+  // makes the run fail, it still ends by the signal, once main has returned.
+  (_, received) = sockets.until_signal([:int, :term, :hup], 5s, () => write(destination))
+  if received is some(signal) { Signals.exit_with_signal(signal) }
+}
+
 fn generate(output: Operand, options: Generate) {
-  pipelines.generate(destination_of(output), options.workload, options.seed, options.accesses)
+  write_to(output, to => pipelines.generate(to, options.workload, options.seed, options.accesses))
 }
 
 // The input is already a trace in this format. That usually means that the files were named in the
@@ -51,7 +66,7 @@ fn convert(input: Operand, output: Operand, form: Form, window: Window) {
   trace = Input.open(input)
   if form == :blocks(trace.format) { fail Already { format: trace.format } }
 
-  pipelines.convert(input, trace, destination_of(output), form, window)
+  write_to(output, to => pipelines.convert(input, trace, to, form, window))
 }
 
 fn import_text(input: Operand, output: Operand, options: Import) {
@@ -59,8 +74,8 @@ fn import_text(input: Operand, output: Operand, options: Import) {
   text = TextInput.open(input)
   if text.format is some(format) { fail Already { format } }
 
-  to: Format = if options.raw { :raw } else { :compressed }
-  pipelines.import_text(input, text, destination_of(output), to)
+  format: Format = if options.raw { :raw } else { :compressed }
+  write_to(output, to => pipelines.import_text(input, text, to, format))
 }
 
 fn check(input: Operand) {
@@ -85,7 +100,8 @@ fn run(command: Command) {
   }
 }
 
-fn exit_code_of(command: Command) -> u8 {
+fn main() -> u8 {
+  command = cli.read<Command>("mtrace") catch e { return cli.report(e) }
   run(command) catch failure {
     return match failure {
       Damaged(damaged) => io.report(1, "mtrace: the input is refused: {damaged}")
@@ -95,7 +111,7 @@ fn exit_code_of(command: Command) -> u8 {
       Clash(:unfinished_file) =>
         io.report(2, "mtrace: the input is the output's unfinished file, which a save would remove")
       PastEnd(past) => io.report(2, "mtrace: {past}")
-      Interrupted(_) => 3  // main is about to end by its signal, so this needs no message.
+      Interrupted(_) => 3  // The run is about to end by its signal, so this needs no message.
       io.Error(error) if error.reason is :canceled => 3
       io.Error(error) if error.reason is :changed =>
         io.report(3, "mtrace: the input changed while it was being read")
@@ -104,28 +120,4 @@ fn exit_code_of(command: Command) -> u8 {
   }
 
   0
-}
-
-fn Command.saves_file(self) -> Bool {
-  match self {
-    :generate(output, _)
-      | :compress(_, output)
-      | :restore(_, output, _)
-      | :dump(_, output, _)
-      | :import(_, output, _) => destination_of(Operand.output(output)) is :file(_)
-    :check(_) => false
-  }
-}
-
-fn main() -> u8 {
-  command = cli.read<Command>("mtrace") catch e { return cli.report(e) }
-
-  // With nothing to clean up, a signal ends the run at once. One that was caught would go unnoticed
-  // while a pipe or a terminal held up the output.
-  if not command.saves_file() { return exit_code_of(command) }
-
-  // Catching these lets a save remove its unfinished file, which may have gigabytes in it.
-  (exit_code, received) = sockets.until_signal([:int, :term, :hup], 5s, () => exit_code_of(command))
-  if received is some(signal) { Signals.exit_with_signal(signal) }
-  exit_code
 }
