@@ -62,6 +62,10 @@ try_growth() {
   # A trace marks its own end, so it's read up to the size that it had.
   "$PROGRAM" compress raw small
   try small "named restore" "add more" 0
+
+  # If it shrinks, the trace isn't taken to be damaged.
+  try raw "named dump" "truncate -s -28 live" 3
+  grep -q "^mtrace: \"live\": it's busy$" message || echo "$what: $(cat message)"
 } > faults
 
 cat faults
