@@ -10,7 +10,7 @@ import ./operand { Operand }
 import ./pipelines
 import ./processor { Workload }
 import ./protection { Clash, protect_input }
-import ./reading { Input, TextInput }
+import ./reading { TraceInput, TextInput }
 import ./window { PastEnd, Window }
 import ./writing { Destination, Form, destination_of }
 
@@ -63,7 +63,7 @@ data Already { format: Format }
 
 fn convert(input: Operand, output: Operand, form: Form, window: Window) {
   protect_input(input, output)
-  trace = Input.open(input)
+  trace = TraceInput.open(input)
   if form == :blocks(trace.format) { fail Already { format: trace.format } }
 
   write_to(output, to => pipelines.convert(input, trace, to, form, window))
@@ -80,7 +80,7 @@ fn import_text(input: Operand, output: Operand, options: Import) {
 
 fn check(input: Operand) {
   protect_input(input, :standard_output)
-  pipelines.check(input, Input.open(input))
+  pipelines.check(input, TraceInput.open(input))
 }
 
 fn run(command: Command) {

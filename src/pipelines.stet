@@ -10,7 +10,7 @@ import ./framing { Format, Records, max_count }
 import ./operand { Operand }
 import ./pipes
 import ./processor { Processor, Workload }
-import ./reading { Input, TextInput }
+import ./reading { TraceInput, TextInput }
 import ./summary { Summary }
 import ./text_file
 import ./trace_file { Reader }
@@ -38,7 +38,13 @@ fn send_generated(workload: Workload, seed: u64, count: Size) {
 }
 
 // Rewrites a window of a trace in another form, with the same blocks, cut down to the window.
-pub fn convert(input: Operand, trace: Input, destination: Destination, form: Form, window: Window) {
+pub fn convert(
+  input: Operand,
+  trace: TraceInput,
+  destination: Destination,
+  form: Form,
+  window: Window,
+) {
   cores.each(3, stage => match stage {
     0 => writing.save(destination)
     1 => send_converted(form, window, destination.is_awaited())
@@ -114,7 +120,7 @@ fn send_imported(to: Format, is_awaited: Bool) {
 }
 
 // Prints the trace's format, length and checksum, if it's sound.
-pub fn check(input: Operand, trace: Input) {
+pub fn check(input: Operand, trace: TraceInput) {
   cores.each(2, stage => match stage {
     0 => print_summary(trace.format)
     else => send_input(input, () => trace.send_blocks())

@@ -22,14 +22,14 @@ const least_read = 1 << 14
 const text_read = 1 << 18
 
 // A `file` is read up to the size that it had when it was opened.
-type Source =
+type Input =
   | file(io.File, size: Int)
   | stream(io.File)  // a named pipe, a device, or a file that had no size
   | standard_input
   | ended  // A terminal would wait for more if it were read after its end.
 
-// The size that the source has now, if it's a regular file.
-fn Source.file_size(self) -> Int? {
+// The size that the input has now, if it's a regular file.
+fn Input.file_size(self) -> Int? {
   stat: io.Stat? = match self {
     :file(file, _) | :stream(file) => file.stat()
     :standard_input => Operand.standard_input.stat()
@@ -39,61 +39,61 @@ fn Source.file_size(self) -> Int? {
   if stat?.kind == :file { stat?.size } else { none }
 }
 
-// `fetched` counts the bytes that have come from the source. `ahead` has those that are yet to be
+// `fetched` counts the bytes that have come from the input. `ahead` has those that are yet to be
 // used. The claims call all that has come `received`.
-type Cursor {
+type Position {
   fetched: Offset = 0,
   ahead: List<u8> = [],
   received: ProofOnly<List<u8>> = proof_only([]),
 }
   claim @ahead.size <= @received.size == @fetched, @ahead == @received[@fetched - @ahead.size..]
 
-fn Cursor.used(self) -> Int { @fetched - @ahead.size }
+fn Position.used(self) -> Int { @fetched - @ahead.size }
 
-pub type Input { source: Source, pub readonly format: Format, start: Cursor }
+pub type TraceInput { input: Input, pub readonly format: Format, start: Position }
   claim @start.used() == signature_size, @start.received.starts_with(@format.signature.bytes)
 
 // Opens the input, and reads its signature.
-pub fn Input.open(operand: Operand) -> Input {
-  source = open_source(operand)
-  (cursor, signature) = read_signature(source)
+pub fn TraceInput.open(operand: Operand) -> TraceInput {
+  input = open_input(operand)
+  (position, signature) = read_signature(input)
   format = framing.format_of(signature) else fail Damaged { problem: :not_a_trace, offset: 0 }
-  Input { source, format, start: cursor }
+  TraceInput { input, format, start: position }
 }
 
 // An input that's meant to be text. It has a `format` if it begins like a trace instead. If it's a
 // regular file, `file_size` is the size that it had when it was opened.
-pub type TextInput { source: Source, file_size: Int?, pub readonly format: Format?, start: Cursor }
+pub type TextInput { input: Input, file_size: Int?, pub readonly format: Format?, start: Position }
   claim @start.used() == 0
 
 pub fn TextInput.open(operand: Operand) -> TextInput {
-  var source = open_source(operand)
-  file_size = if source is :file(_, size) { some(size) } else { source.file_size() }
-  (cursor, signature) = read_signature(source)
-  if signature.size < signature_size and file_size is none { source = :ended }
+  var input = open_input(operand)
+  file_size = if input is :file(_, size) { some(size) } else { input.file_size() }
+  (position, signature) = read_signature(input)
+  if signature.size < signature_size and file_size is none { input = :ended }
 
-  var start = cursor
+  var start = position
   start.put_back(signature)
-  TextInput { source, file_size, format: framing.format_of(signature), start }
+  TextInput { input, file_size, format: framing.format_of(signature), start }
 }
 
 // Reads as many bytes as a signature has, or all of an input that's shorter.
-fn read_signature(source: Source) -> (Cursor, List<u8>) {
-  var cursor = Cursor {}, signature = [u8(0); signature_size], size = 0
+fn read_signature(input: Input) -> (Position, List<u8>) {
+  var position = Position {}, signature = [u8(0); signature_size], size = 0
   while size < signature_size {
     // All that has been read so far is in `signature`.
-    invariant 0 <= size <= signature_size, cursor.used() == size
-    invariant signature[..size] == cursor.received[..size]
+    invariant 0 <= size <= signature_size, position.used() == size
+    invariant signature[..size] == position.received[..size]
 
-    more = cursor.read(source, edit signature[size..])
+    more = position.read(input, edit signature[size..])
     if more == 0 { break }
     size += more
   }
 
-  (cursor, copy signature[..size])
+  (position, copy signature[..size])
 }
 
-fn open_source(operand: Operand) -> Source {
+fn open_input(operand: Operand) -> Input {
   opened: io.File? = if operand is :named(path) { io.open(path) } else { io.open_stdin() }
   file = take opened else return :standard_input
   stat = file.stat()
@@ -101,7 +101,7 @@ fn open_source(operand: Operand) -> Source {
 }
 
 // Reads what has arrived, waiting if nothing has. Returns 0 at the end of the input.
-fn Cursor.read(edit self, source: Source, edit into: [u8]) -> Size {
+fn Position.read(edit self, input: Input, edit into: [u8]) -> Size {
   require into.size > 0
 
   // It only returns 0 if nothing is ahead.
@@ -117,13 +117,13 @@ fn Cursor.read(edit self, source: Source, edit into: [u8]) -> Size {
 
   // What has been received from a file is the start of what it holds.
   claim every contents: List<u8> {
-    if succeeds and source is :file(file, _) and io.holds(file.name, contents) {
+    if succeeds and input is :file(file, _) and io.holds(file.name, contents) {
       if contents.starts_with(old @received) { contents.starts_with(@received) }
     }
   }
 
   if @ahead.is_empty() {
-    match source {
+    match input {
       :file(file, size) => {
         if @fetched >= size { return 0 }
 
@@ -150,8 +150,8 @@ fn Cursor.read(edit self, source: Source, edit into: [u8]) -> Size {
   size
 }
 
-// Notes bytes that went straight from the source to their user, and returns their size.
-fn Cursor.count_as_used(edit self, bytes: [u8]) -> Size {
+// Notes bytes that went straight from the input to their user, and returns their size.
+fn Position.count_as_used(edit self, bytes: [u8]) -> Size {
   proved require @ahead.is_empty()
 
   @fetched = offset_after(@fetched, bytes.size)
@@ -160,7 +160,7 @@ fn Cursor.count_as_used(edit self, bytes: [u8]) -> Size {
 }
 
 // Takes back the end of what has been read, so that it's read again.
-fn Cursor.put_back(edit self, bytes: [u8]) {
+fn Position.put_back(edit self, bytes: [u8]) {
   proved require bytes.size <= @used(), bytes == @received[@used() - bytes.size..@used()]
 
   @ahead = bytes + @ahead
@@ -185,22 +185,22 @@ fn read_standard_input(edit into: [u8]) -> Size {
 // Sends all of the text on the incoming belt. A text needn't mark its end, so only a file's size
 // can show that it's still being written.
 pub fn TextInput.send_text(self) {
-  claim if succeeds { last Cursor.read returned 0 }
+  claim if succeeds { last Position.read returned 0 }
 
   // The size is looked at after the last read, and hasn't changed.
-  claim after Cursor.read returned 0 { TextInput.has_changed called }
+  claim after Position.read returned 0 { TextInput.has_changed called }
   claim if succeeds { last TextInput.has_changed returned false }
 
-  var cursor = @start
+  var position = @start
   loop {
     var batch = conveyor.next_empty(:incoming)
     batch.grow_to(text_read)
 
     // No read goes across the file's old end. So the lines before it are all judged, and what has
     // been added isn't.
-    left = if @file_size is some(end) and end > cursor.used() { end - cursor.used() } else { 0 }
+    left = if @file_size is some(end) and end > position.used() { end - position.used() } else { 0 }
     wanted = if left > 0 { min(left, text_read) } else { text_read }
-    size = cursor.read(@source, edit batch.room(0, wanted))
+    size = position.read(@input, edit batch.room(0, wanted))
     if (left == 0 or size == 0) and @has_changed() {
       fail io.Error { path: "the input", reason: :changed }
     }
@@ -213,28 +213,28 @@ pub fn TextInput.send_text(self) {
 }
 
 fn TextInput.has_changed(self) -> Bool {
-  @file_size is not none and @source.file_size() != @file_size
+  @file_size is not none and @input.file_size() != @file_size
 }
 
 // Sends every block on the incoming belt. It only succeeds if the file ends where it should.
-pub fn Input.send_blocks(self) {
+pub fn TraceInput.send_blocks(self) {
   // It has sent the block that marks the end, and then found nothing more to read.
   claim if succeeds {
     last conveyor.send(_, sent) returned _ and sent.headers.any(header => header.is_end())
   }
 
-  claim if succeeds { last Cursor.read returned 0 }
+  claim if succeeds { last Position.read returned 0 }
 
-  var splitter = Splitter { cursor: @start, chain: Chain.new(@format) }
+  var splitter = Splitter { position: @start, chain: Chain.new(@format) }
   while not splitter.has_ended {
     // Whatever was read past the last batch has been put back.
-    invariant splitter.offset == splitter.cursor.used()
+    invariant splitter.offset == splitter.position.used()
     invariant if splitter.has_ended {
       last conveyor.send(_, sent) returned _ and sent.headers.any(header => header.is_end())
     }
 
     var batch = conveyor.next_empty(:incoming)
-    splitter.fill(@source, edit batch) catch Problem(problem) {
+    splitter.fill(@input, edit batch) catch Problem(problem) {
       fail Damaged { problem, offset: splitter.offset }
     }
 
@@ -242,30 +242,30 @@ pub fn Input.send_blocks(self) {
   }
 
   var next = [u8(0); 1]
-  if splitter.cursor.read(@source, edit next) > 0 {
+  if splitter.position.read(@input, edit next) > 0 {
     fail Damaged { problem: :trailing_bytes, offset: splitter.offset }
   }
 }
 
 // `offset` is where in the file the next block begins.
 type Splitter {
-  cursor: Cursor,
+  position: Position,
   chain: Chain,
   offset: Offset = signature_size,
   has_ended: Bool = false,
 }
 
 // Reads until the batch has a block, and keeps any others that have arrived with it.
-fn Splitter.fill(edit self, source: Source, edit batch: Batch) {
+fn Splitter.fill(edit self, input: Input, edit batch: Batch) {
   require batch.size == 0, not @has_ended
-  proved require @offset == @cursor.used()
+  proved require @offset == @position.used()
 
   // The batch has the input's next bytes, and the next batch will begin where it ends. So however
   // the bytes arrive, none is lost or repeated.
   claim if succeeds {
-    @offset == @cursor.used() == old @offset + batch.size
-      and batch.bytes[..batch.size] == @cursor.received[old @offset..@offset]
-      and @cursor.received.starts_with(old @cursor.received)
+    @offset == @position.used() == old @offset + batch.size
+      and batch.bytes[..batch.size] == @position.received[old @offset..@offset]
+      and @position.received.starts_with(old @position.received)
   }
 
   // Its headers are those that opening one block after another finds there.
@@ -283,15 +283,15 @@ fn Splitter.fill(edit self, source: Source, edit batch: Batch) {
 
   // A block that's sound and has all arrived is never refused.
   claim if fails Problem {
-    @offset == old @offset and (old @chain).whole_block(@cursor.received[@offset..]) is none
+    @offset == old @offset and (old @chain).whole_block(@position.received[@offset..]) is none
   }
 
   var filled = 0
   while batch.headers.is_empty() {
     invariant batch.size <= filled <= batch.bytes.size
-    invariant @offset == old @offset + batch.size, @cursor.used() == old @offset + filled
-    invariant batch.bytes[..filled] == @cursor.received[old @offset..@cursor.used()]
-    invariant @cursor.received.starts_with(old @cursor.received)
+    invariant @offset == old @offset + batch.size, @position.used() == old @offset + filled
+    invariant batch.bytes[..filled] == @position.received[old @offset..@position.used()]
+    invariant @position.received.starts_with(old @position.received)
     invariant (old @chain).first_blocks(batch.bytes, batch.headers.size)
       == Blocks { headers: batch.headers, size: batch.size, chain: @chain }
     invariant @has_ended == batch.headers.any(header => header.is_end())
@@ -302,14 +302,14 @@ fn Splitter.fill(edit self, source: Source, edit batch: Batch) {
     block_size = if filled < header_size { 0 } else { @size_of_next(batch.bytes[..header_size]) }
     wanted = max(blocks_per_read * block_size + header_size, least_read)
     batch.grow_to(wanted)
-    more = @cursor.read(source, edit batch.room(filled, wanted))
+    more = @position.read(input, edit batch.room(filled, wanted))
     if more == 0 { fail Problem.truncated }
 
     filled += more
     @take_blocks(edit batch, filled)
   }
 
-  @cursor.put_back(batch.bytes[batch.size..filled])
+  @position.put_back(batch.bytes[batch.size..filled])
 }
 
 fn Splitter.size_of_next(self, header: [u8]) -> Size fails Problem {
@@ -325,7 +325,7 @@ fn Splitter.take_blocks(edit self, edit batch: Batch, filled: Size) {
   require batch.size == 0, filled <= batch.bytes.size, not @has_ended
   claim terminates
   claim batch.size <= filled, batch.bytes == old batch.bytes
-  claim @offset == old @offset + batch.size, identical(@cursor, old @cursor)
+  claim @offset == old @offset + batch.size, identical(@position, old @position)
   claim (old @chain).first_blocks(batch.bytes, batch.headers.size)
     == Blocks { headers: batch.headers, size: batch.size, chain: @chain }
   claim @has_ended == batch.headers.any(header => header.is_end())

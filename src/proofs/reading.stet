@@ -6,14 +6,14 @@ part of reading
 // payload isn't what was written. Nothing calls this. It's here for its claim.
 pub fn refuses_change(
   edit splitter: Splitter,
-  source: Source,
+  input: Input,
   edit reader: Reader,
   edit batch: Batch,
   index: Size,
   change: framing.Change,
 ) {
   require batch.size == 0, not splitter.has_ended
-  proved require splitter.offset == splitter.cursor.used()
+  proved require splitter.offset == splitter.position.used()
 
   spec start = old splitter.chain
   claim if succeeds and index < batch.headers.size {
@@ -21,7 +21,7 @@ pub fn refuses_change(
       and not framing.begins_with_change(batch.bytes[before.size..], before.chain, change)
   }
 
-  splitter.fill(source, edit batch)
+  splitter.fill(input, edit batch)
   reader.each_block(batch, _ => {})
 
   proof if index < batch.headers.size {
