@@ -10,7 +10,7 @@ import ./operand { Operand }
 import ./pipelines
 import ./processor { Workload }
 import ./protection { Clash, protect_input }
-import ./reading { TraceInput, TextInput }
+import ./reading { Input, TraceInput, TextInput }
 import ./window { PastEnd, Window }
 import ./writing { Destination, Form, destination_of }
 
@@ -63,24 +63,24 @@ data Already { format: Format }
 
 fn convert(input: Operand, output: Operand, form: Form, window: Window) {
   protect_input(input, output)
-  trace = TraceInput.open(input)
+  trace = TraceInput.of(Input.open(input))
   if form == :blocks(trace.format) { fail Already { format: trace.format } }
 
-  write_to(output, to => pipelines.convert(input, trace, to, form, window))
+  write_to(output, to => pipelines.convert(trace, to, form, window))
 }
 
 fn import_text(input: Operand, output: Operand, options: Import) {
   protect_input(input, output)
-  text = TextInput.open(input)
+  text = TextInput.of(Input.open(input))
   if text.format is some(format) { fail Already { format } }
 
   format: Format = if options.raw { :raw } else { :compressed }
-  write_to(output, to => pipelines.import_text(input, text, to, format))
+  write_to(output, to => pipelines.import_text(text, to, format))
 }
 
 fn check(input: Operand) {
   protect_input(input, :standard_output)
-  pipelines.check(input, TraceInput.open(input))
+  pipelines.check(TraceInput.of(Input.open(input)))
 }
 
 fn run(command: Command) {

@@ -7,10 +7,9 @@ import ./access { record_size }
 import ./conveyor { Interrupted }
 import ./damage { Damaged }
 import ./framing { Format, Records, max_count }
-import ./operand { Operand }
 import ./pipes
 import ./processor { Processor, Workload }
-import ./reading { TraceInput, TextInput }
+import ./reading { Input, TraceInput, TextInput }
 import ./summary { Summary }
 import ./text_file
 import ./trace_file { Reader }
@@ -38,22 +37,16 @@ fn send_generated(workload: Workload, seed: u64, count: Size) {
 }
 
 // Rewrites a window of a trace in another form, with the same blocks, cut down to the window.
-pub fn convert(
-  input: Operand,
-  trace: TraceInput,
-  destination: Destination,
-  form: Form,
-  window: Window,
-) {
+pub fn convert(trace: TraceInput, destination: Destination, form: Form, window: Window) {
   cores.each(3, stage => match stage {
     0 => writing.save(destination)
     1 => send_converted(form, window, destination.is_awaited())
-    else => send_input(input, () => trace.send_blocks())
+    else => send_input(trace.input, () => trace.send_blocks())
   })
 }
 
-fn send_input(input: Operand, send: fn() fails Damaged | io.Error | Interrupted) {
-  pipes.as_reader(input.path(), () => conveyor.feed(:incoming, () => send()))
+fn send_input(input: Input, send: fn() fails Damaged | io.Error | Interrupted) {
+  pipes.as_reader(input.operand.path(), () => conveyor.feed(:incoming, () => send()))
 }
 
 // What follows the window is still read, since a damaged trace has to be refused.
@@ -83,12 +76,12 @@ fn send_converted(to: Form, window: Window, is_awaited: Bool) {
   })
 }
 
-pub fn import_text(input: Operand, text: TextInput, destination: Destination, format: Format) {
+pub fn import_text(text: TextInput, destination: Destination, format: Format) {
   cores.each(4, stage => match stage {
     0 => writing.save(destination)
     1 => send_imported(format, destination.is_awaited())
     2 => conveyor.feed(:parsed, () => send_parsed())
-    else => send_input(input, () => text.send_text())
+    else => send_input(text.input, () => text.send_text())
   })
 }
 
@@ -120,10 +113,10 @@ fn send_imported(to: Format, is_awaited: Bool) {
 }
 
 // Prints the trace's format, length and checksum, if it's sound.
-pub fn check(input: Operand, trace: TraceInput) {
+pub fn check(trace: TraceInput) {
   cores.each(2, stage => match stage {
     0 => print_summary(trace.format)
-    else => send_input(input, () => trace.send_blocks())
+    else => send_input(trace.input, () => trace.send_blocks())
   })
 }
 

@@ -21,22 +21,44 @@ const least_read = 1 << 14
 
 const text_read = 1 << 18
 
-// A `file` is read up to the size that it had when it was opened.
-type Input =
-  | file(io.File, size: Int)
-  | stream(io.File)  // a named pipe, a device, or a file that had no size
+type Channel =
+  | file(io.File)  // This may be a named pipe or a device too.
   | standard_input
   | ended  // A terminal would wait for more if it were read after its end.
 
-// The size that the input has now, if it's a regular file.
-fn Input.file_size(self) -> Int? {
+// Only a regular file has a `size_at_opening`.
+pub type Input { pub readonly operand: Operand, channel: Channel, size_at_opening: Int? }
+
+pub fn Input.open(operand: Operand) -> Input {
+  opened: io.File? = if operand is :named(path) { io.open(path) } else { io.open_stdin() }
+  channel: Channel = match take opened {
+    some(file) => :file(file)
+    none => :standard_input
+  }
+
+  size_at_opening = channel.size_now()
+  Input { operand, channel, size_at_opening }
+}
+
+// There's none unless it's a regular file.
+fn Channel.size_now(self) -> Int? {
   stat: io.Stat? = match self {
-    :file(file, _) | :stream(file) => file.stat()
+    :file(file) => file.stat()
     :standard_input => Operand.standard_input.stat()
     :ended => none
   }
 
   if stat?.kind == :file { stat?.size } else { none }
+}
+
+fn Input.has_changed_size(self) -> Bool {
+  @size_at_opening is not none and @channel.size_now() != @size_at_opening
+}
+
+// A file is only read up to the size that it had when it was opened. But one that seemed empty is
+// read as a pipe is, since some files, such as those in /proc, don't know their size.
+fn Input.fixed_end(self) -> Int? {
+  if @size_at_opening is some(size) and size > 0 { size } else { none }
 }
 
 // `fetched` counts the bytes that have come from the input. `ahead` has those that are yet to be
@@ -50,54 +72,45 @@ type Position {
 
 fn Position.used(self) -> Int { @fetched - @ahead.size }
 
-pub type TraceInput { input: Input, pub readonly format: Format, start: Position }
+pub type TraceInput { pub readonly input: Input, pub readonly format: Format, start: Position }
   claim @start.used() == signature_size, @start.received.starts_with(@format.signature.bytes)
 
-// Opens the input, and reads its signature.
-pub fn TraceInput.open(operand: Operand) -> TraceInput {
-  input = open_input(operand)
-  (position, signature) = read_signature(input)
+// Fails unless the input begins with a signature.
+pub fn TraceInput.of(take opened: Input) -> TraceInput {
+  var input = opened
+  (start, signature) = input.read_signature()
   format = framing.format_of(signature) else fail Damaged { problem: :not_a_trace, offset: 0 }
-  TraceInput { input, format, start: position }
+  TraceInput { input, format, start }
 }
 
-// An input that's meant to be text. It has a `format` if it begins like a trace instead. If it's a
-// regular file, `file_size` is the size that it had when it was opened.
-pub type TextInput { input: Input, file_size: Int?, pub readonly format: Format?, start: Position }
+// An input that's meant to be text. It has a `format` if it begins like a trace instead.
+pub type TextInput { pub readonly input: Input, pub readonly format: Format?, start: Position }
   claim @start.used() == 0
 
-pub fn TextInput.open(operand: Operand) -> TextInput {
-  var input = open_input(operand)
-  file_size = if input is :file(_, size) { some(size) } else { input.file_size() }
-  (position, signature) = read_signature(input)
-  if signature.size < signature_size and file_size is none { input = :ended }
+pub fn TextInput.of(take opened: Input) -> TextInput {
+  var input = opened
+  (position, signature) = input.read_signature()
 
   var start = position
   start.put_back(signature)
-  TextInput { input, file_size, format: framing.format_of(signature), start }
+  TextInput { input, format: framing.format_of(signature), start }
 }
 
 // Reads as many bytes as a signature has, or all of an input that's shorter.
-fn read_signature(input: Input) -> (Position, List<u8>) {
+fn Input.read_signature(edit self) -> (Position, List<u8>) {
   var position = Position {}, signature = [u8(0); signature_size], size = 0
   while size < signature_size {
     // All that has been read so far is in `signature`.
     invariant 0 <= size <= signature_size, position.used() == size
     invariant signature[..size] == position.received[..size]
 
-    more = position.read(input, edit signature[size..])
+    more = position.read(self, edit signature[size..])
     if more == 0 { break }
     size += more
   }
 
+  if size < signature_size and @size_at_opening is none { @channel = :ended }
   (position, copy signature[..size])
-}
-
-fn open_input(operand: Operand) -> Input {
-  opened: io.File? = if operand is :named(path) { io.open(path) } else { io.open_stdin() }
-  file = take opened else return :standard_input
-  stat = file.stat()
-  if stat.kind is :file and stat.size > 0 { :file(file, stat.size) } else { :stream(file) }
 }
 
 // Reads what has arrived, waiting if nothing has. Returns 0 at the end of the input.
@@ -117,21 +130,26 @@ fn Position.read(edit self, input: Input, edit into: [u8]) -> Size {
 
   // What has been received from a file is the start of what it holds.
   claim every contents: List<u8> {
-    if succeeds and input is :file(file, _) and io.holds(file.name, contents) {
-      if contents.starts_with(old @received) { contents.starts_with(@received) }
+    if succeeds and input.channel is :file(file) and input.fixed_end() is not none {
+      if io.holds(file.name, contents) and contents.starts_with(old @received) {
+        contents.starts_with(@received)
+      }
     }
   }
 
   if @ahead.is_empty() {
-    match input {
-      :file(file, size) => {
-        if @fetched >= size { return 0 }
+    match input.channel {
+      :file(file) if input.fixed_end() is some(end) => {
+        if @fetched >= end { return 0 }
 
-        wanted = min(into.size, size - @fetched)
-        if file.read_at(@fetched, edit into[..wanted]) < wanted { fail file.error(:busy) }
+        // A read only comes up short if the file has shrunk, so someone else is changing it.
+        // `:changed` isn't used for that, as main would then leave the file's name out.
+        wanted = min(into.size, end - @fetched)
+        has_shrunk = file.read_at(@fetched, edit into[..wanted]) < wanted
+        if has_shrunk { fail file.error(:busy) }
         return @count_as_used(into[..wanted])
       }
-      :stream(file) => {
+      :file(file) => {
         _ = file.read_more(@fetched, edit @ahead)
         @fetched = offset_after(@fetched, @ahead.size)
         @received = proof_only(@received + @ahead)
@@ -188,8 +206,8 @@ pub fn TextInput.send_text(self) {
   claim if succeeds { last Position.read returned 0 }
 
   // The size is looked at after the last read, and hasn't changed.
-  claim after Position.read returned 0 { TextInput.has_changed called }
-  claim if succeeds { last TextInput.has_changed returned false }
+  claim after Position.read returned 0 { Input.has_changed_size called }
+  claim if succeeds { last Input.has_changed_size returned false }
 
   var position = @start
   loop {
@@ -198,10 +216,10 @@ pub fn TextInput.send_text(self) {
 
     // No read goes across the file's old end. So the lines before it are all judged, and what has
     // been added isn't.
-    left = if @file_size is some(end) and end > position.used() { end - position.used() } else { 0 }
-    wanted = if left > 0 { min(left, text_read) } else { text_read }
+    old_end = @old_end_from(position)
+    wanted = if old_end is :ahead(left) { min(left, text_read) } else { text_read }
     size = position.read(@input, edit batch.room(0, wanted))
-    if (left == 0 or size == 0) and @has_changed() {
+    if (old_end is :reached or size == 0) and @input.has_changed_size() {
       fail io.Error { path: "the input", reason: :changed }
     }
 
@@ -212,8 +230,12 @@ pub fn TextInput.send_text(self) {
   }
 }
 
-fn TextInput.has_changed(self) -> Bool {
-  @file_size is not none and @input.file_size() != @file_size
+// Where the input ended when it was opened, as seen from a position in it.
+type OldEnd = unknown | ahead(left: Int) | reached
+
+fn TextInput.old_end_from(self, position: Position) -> OldEnd {
+  size = @input.size_at_opening else return :unknown
+  if size > position.used() { :ahead(size - position.used()) } else { :reached }
 }
 
 // Sends every block on the incoming belt. It only succeeds if the file ends where it should.
