@@ -6,11 +6,13 @@ import sockets
 import ./conveyor { Belts, Conveyor, Interrupted }
 import ./damage { BadText, Damaged }
 import ./framing { Format }
+import ./input_bytes { Input }
 import ./operand { Operand }
 import ./pipelines
 import ./processor { Workload }
 import ./protection { Clash, protect_input }
-import ./reading { Input, TraceInput, TextInput }
+import ./text_input { TextInput }
+import ./trace_input { TraceInput }
 import ./window { PastEnd, Window }
 import ./writing { Destination, Form, destination_of }
 

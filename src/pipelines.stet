@@ -7,12 +7,14 @@ import ./access { record_size }
 import ./conveyor { Interrupted }
 import ./damage { Damaged }
 import ./framing { Format, Records, max_count }
+import ./input_bytes { Input }
 import ./pipes
 import ./processor { Processor, Workload }
-import ./reading { Input, TraceInput, TextInput }
 import ./summary { Summary }
 import ./text_file
+import ./text_input { TextInput }
 import ./trace_file { Reader }
+import ./trace_input { TraceInput }
 import ./window { Cutter, Window }
 import ./writing { Destination, Form }
 

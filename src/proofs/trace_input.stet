@@ -1,6 +1,6 @@
 // Why the code that reads a file refuses a block that has changed.
 
-part of reading
+part of trace_input
 
 // Wherever a block comes in a batch, the batch is refused if one byte of the block's header or
 // payload isn't what was written. Nothing calls this. It's here for its claim.
