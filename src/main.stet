@@ -40,6 +40,25 @@ Command is cli.Cli
 Generate is cli.Cli { accesses as "-n --accesses", workload as "-w --workload" }
 Import is cli.Cli
 
+// What the command writes to.
+fn Command.output(self) -> Operand {
+  match self {
+    :generate(output, _)
+      | :compress(_, output)
+      | :restore(_, output, _)
+      | :dump(_, output, _)
+      | :import(_, output, _) => Operand.output(output)
+    :check(_) => :standard_output
+  }
+}
+
+// Opens the input, unless writing the output would harm it.
+fn open_input(file: cli.FileOrDash, output: Operand) -> Input {
+  input = Operand.input(file)
+  protect_input(input, output)
+  Input.open(input)
+}
+
 // Finds where the output leads, and has `write` write there. Opening an input may take any time, so
 // do that first.
 fn write_to<E>(output: Operand, write: fn(Destination) fails E) {
@@ -63,41 +82,31 @@ fn generate(output: Operand, options: Generate) {
 // wrong order.
 data Already { format: Format }
 
-fn convert(input: Operand, output: Operand, form: Form, window: Window) {
-  protect_input(input, output)
-  trace = TraceInput.of(Input.open(input))
+fn convert(input: cli.FileOrDash, output: Operand, form: Form, window: Window) {
+  trace = TraceInput.of(open_input(input, output))
   if form == :blocks(trace.format) { fail Already { format: trace.format } }
 
   write_to(output, to => pipelines.convert(trace, to, form, window))
 }
 
-fn import_text(input: Operand, output: Operand, options: Import) {
-  protect_input(input, output)
-  text = TextInput.of(Input.open(input))
+fn import_text(input: cli.FileOrDash, output: Operand, options: Import) {
+  text = TextInput.of(open_input(input, output))
   if text.format is some(format) { fail Already { format } }
 
   format: Format = if options.raw { :raw } else { :compressed }
   write_to(output, to => pipelines.import_text(text, to, format))
 }
 
-fn check(input: Operand) {
-  protect_input(input, :standard_output)
-  pipelines.check(TraceInput.of(Input.open(input)))
-}
-
 fn run(command: Command) {
+  output = command.output()
   with Conveyor = Belts.new() {
     match command {
-      :generate(output, options) => generate(Operand.output(output), options)
-      :compress(input, output) =>
-        convert(Operand.input(input), Operand.output(output), :blocks(:compressed), Window {})
-      :restore(input, output, window) =>
-        convert(Operand.input(input), Operand.output(output), :blocks(:raw), window)
-      :check(input) => check(Operand.input(input))
-      :dump(input, output, window) =>
-        convert(Operand.input(input), Operand.output(output), :text, window)
-      :import(input, output, options) =>
-        import_text(Operand.input(input), Operand.output(output), options)
+      :generate(_, options) => generate(output, options)
+      :compress(input, _) => convert(input, output, :blocks(:compressed), Window {})
+      :restore(input, _, window) => convert(input, output, :blocks(:raw), window)
+      :check(input) => pipelines.check(TraceInput.of(open_input(input, output)))
+      :dump(input, _, window) => convert(input, output, :text, window)
+      :import(input, _, options) => import_text(input, output, options)
     }
   }
 }
