@@ -10,7 +10,7 @@ must not panic
 pub const record_size = 12
 
 // `instruction` is the address of the instruction that made the access, plus 1 if it's a store.
-// Instructions are four bytes long, so that bit is free.
+// That bit is free because the address is always even, and `import` refuses one that isn't.
 pub data Access { instruction: u32, address: u64 }
 
 // Reads the record at this index.

@@ -1,15 +1,18 @@
-// A part of a trace file or a text, on its way from one thread to the next.
+// Some bytes on their way from one thread to the next. src/conveyor.stet says what they are on each
+// belt.
 
 must not panic
 
 import ./framing { Header, header_size, size_of_blocks }
 
-// This is a little more than two of the largest blocks.
+// This is a little more than two of a trace's largest blocks.
 const max_size = 400 * 1024
 
-// The first `size` bytes are the part. A trace's reader sends whole blocks, and lists their
-// headers, which it has verified. A sender makes `bytes` as long as it needs, and it then stays
-// that long.
+// The first `size` bytes are the contents, and the rest is room for more. A sender makes `bytes` as
+// long as it needs, and it then stays that long.
+//
+// Only the thread that splits a trace lists `headers`. They're those of the blocks in the contents,
+// and it has verified them.
 pub type Batch {
   pub readonly bytes: List<u8> = [],
   pub readonly size: Size = 0,
@@ -18,20 +21,20 @@ pub type Batch {
   // The blocks that are listed are all there.
   claim size_of_blocks(@headers) <= @size <= @bytes.size
   // No file can make a batch take more memory than this.
-  claim @bytes.size <= max_size, @headers.size * header_size <= @size
-
-// Whether the payload of this block, counting from 0, matches its header.
-pub spec fn Batch.is_intact(self, index: Int) -> Bool {
-  (header, at) = (@headers[index], size_of_blocks(@headers[..index]))
-  header.matches(@bytes[at + header_size..at + header.block_size()])
-}
+  claim @bytes.size <= max_size, @headers.size * header_size <= size_of_blocks(@headers)
 
 pub fn Batch.new() -> Batch { Batch {} }
+
+pub inline fn Batch.contents(self) -> [u8] { @bytes[..@size] }
 
 pub fn Batch.clear(edit self) {
   @size = 0
   @headers.clear()
 }
+
+// ## Filling a batch
+//
+// A sender makes room, puts bytes there, and then keeps them.
 
 // Makes `bytes` at least this long.
 pub fn Batch.grow_to(edit self, size: Size) {
@@ -40,36 +43,42 @@ pub fn Batch.grow_to(edit self, size: Size) {
   @bytes.grow_to(size, 0)
 }
 
-// These bytes, for a reader to fill.
+// These bytes, for a sender to fill.
 pub inline fn Batch.room(self, first: Size, end: Size) -> edit [u8] {
   require first <= end <= @bytes.size
 
   @bytes[first..end]
 }
 
-// Lists the block that comes next in `bytes`.
-pub inline fn Batch.add_block(edit self, header: Header) {
-  require header.block_size() <= @bytes.size - @size
-
-  @headers.push(header)
-  @size += header.block_size()
-}
-
-// Takes in so many of the bytes that come next in `bytes`, which aren't blocks.
-pub fn Batch.add_text(edit self, size: Size) {
+// Makes so many of the bytes that come next a part of the contents.
+pub inline fn Batch.keep(edit self, size: Size) {
   require size <= @bytes.size - @size
 
   @size += size
 }
 
-// Adds as much of the piece as fits in a batch of this size, and returns how much that was.
-pub inline fn Batch.add(edit self, piece: [u8], full_size: Size) -> Size {
-  require @size <= full_size <= max_size
+// Takes all three steps, for a piece that has to be copied in.
+pub inline fn Batch.add(edit self, piece: [u8]) {
+  require piece.size <= max_size - @size
 
-  size = min(piece.size, full_size - @size)
-  @bytes.reserve(max(full_size - @bytes.size, 0))
-  @bytes.grow_to(@size + size, 0)
-  @bytes[@size..][..size].copy_from(piece[..size])
-  @size += size
-  size
+  @bytes.reserve(max_size - @bytes.size)  // So the contents never have to move.
+  end = @size + piece.size
+  @grow_to(end)
+  @room(@size, end).copy_from(piece)
+  @keep(piece.size)
+}
+
+// ## The blocks of a trace
+
+// Lists the next block in the contents.
+pub inline fn Batch.list_block(edit self, header: Header) {
+  proved require size_of_blocks(@headers) + header.block_size() <= @size
+
+  @headers.push(header)
+}
+
+// Whether the payload of this block, counting from 0, matches its header.
+pub spec fn Batch.is_intact(self, index: Int) -> Bool {
+  (header, at) = (@headers[index], size_of_blocks(@headers[..index]))
+  header.matches(@bytes[at + header_size..at + header.block_size()])
 }

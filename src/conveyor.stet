@@ -1,5 +1,5 @@
-// Carries batches of blocks from one thread to the next, so that reading, coding and writing go on
-// side by side. Each belt has a few batches that go round and round, which bounds the memory.
+// Carries batches from one thread to the next, so that reading, coding and writing go on side by
+// side. Each belt has a few batches that go round and round, which bounds the memory.
 //
 // A failure travels behind the batches that came before it. So the last thread deals with all that
 // was sound, and then fails as if it had done the work by itself.
@@ -12,8 +12,10 @@ import ./window { PastEnd }
 
 const batches_per_belt = 3
 
-// Only `import` uses `parsed`. Each of its batches is the records of one block.
-pub type Belt = incoming | parsed | outgoing
+pub type Belt =
+  | incoming  // whole blocks of a trace with their headers listed, or a text that's cut anywhere
+  | parsed    // the records of one block, which `import` has read from its text
+  | outgoing  // the output's bytes, which are cut anywhere
 
 // The work was canceled, by a signal or by a failure on another thread.
 pub data Interrupted {}

@@ -94,13 +94,13 @@ fn send_parsed() {
   claim before text_file.Reader.finish(_, _) { conveyor.each_batch returned _ }
 
   var reader = text_file.Reader.new()
-  conveyor.each_batch(:incoming, batch => reader.add(batch.bytes[..batch.size], send_records))
+  conveyor.each_batch(:incoming, batch => reader.add(batch.contents(), send_records))
   reader.finish(send_records)
 }
 
 fn send_records(records: Records) {
   var batch = conveyor.next_empty(:parsed)
-  _ = batch.add(records.bytes, full_size: records.bytes.size)
+  batch.add(records.bytes)
   conveyor.send(:parsed, batch)
 }
 
@@ -109,7 +109,7 @@ fn send_imported(to: Format, is_awaited: Bool) {
   claim before trace_file.Writer.finish(_, _) { conveyor.each_batch returned _ }
 
   writing.send_trace(:blocks(to), (edit output) => conveyor.each_batch(:parsed, batch => {
-    output.add_block(Records { bytes: batch.bytes[..batch.size] })
+    output.add_block(Records { bytes: batch.contents() })
     if is_awaited and conveyor.is_idle(:parsed) { output.flush() }
   }))
 }

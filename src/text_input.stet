@@ -47,7 +47,7 @@ pub fn TextInput.send_text(self) {
 
     if size == 0 { return }
 
-    batch.add_text(size)
+    batch.keep(size)
     conveyor.send(:incoming, batch)
   }
 }

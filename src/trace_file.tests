@@ -6,10 +6,8 @@ fn batch_of(format: Format, blocks: [List<u8>]) -> Batch {
   for bytes in blocks {
     var block = List<u8>()
     writer.add_block(Records { bytes }, piece => block.extend(piece))
-    (first, end) = (batch.size, batch.size + block.size)
-    batch.grow_to(end)
-    batch.room(first, end).copy_from(block)
-    batch.add_block(chain.open(block[..header_size]))
+    batch.add(block)
+    batch.list_block(chain.open(block[..header_size]))
   }
 
   batch

@@ -152,7 +152,8 @@ fn Splitter.take_blocks(edit self, edit batch: Batch, filled: Size) {
     header = chain.open(batch.bytes[batch.size..][..header_size]) catch _ { return }
     if header.block_size() > filled - batch.size { return }
 
-    batch.add_block(header)
+    batch.keep(header.block_size())
+    batch.list_block(header)
     @offset = offset_after(@offset, header.block_size())
     @chain = chain
     @has_ended = header.is_end()

@@ -1,4 +1,6 @@
-// Writes a trace file from batches, so that the thread that makes them doesn't wait for each write.
+// Writes a command's output, which is a trace file or a dump. One thread turns blocks into its
+// bytes and sends them in batches. Another takes those to their destination, so that the first
+// doesn't wait for each write.
 
 import file_changes
 import io
@@ -21,14 +23,17 @@ const past_pipe = 3 << 19
 
 const sync_interval = 1 << 24
 
-// Gathers the pieces of a file into batches, and sends them on the outgoing belt.
+// ## Making the bytes
+
+// Gathers the pieces of the output into batches, and sends them on the outgoing belt.
 type Gatherer { batch: Batch? = none }
 
 fn Gatherer.add(edit self, piece: [u8]) {
   var rest = piece
   while not rest.is_empty() {
     var batch = @batch.take() else conveyor.next_empty(:outgoing)
-    size = batch.add(rest, batch_size)
+    size = min(rest.size, batch_size - batch.size)
+    batch.add(rest[..size])
     rest = rest[size..]
     if batch.size == batch_size { conveyor.send(:outgoing, batch) } else { @batch = batch }
   }
@@ -91,7 +96,9 @@ pub fn send_trace(
   })
 }
 
-// Where a trace goes. A file is replaced whole, and the others take the trace as it comes.
+// ## Destinations
+
+// Where the bytes go. A file is replaced whole, and the others take them as they come.
 pub type Destination = file(Path) | standard_output | pipe(Path) | device(Path)
 
 // Whether another program may be waiting for each block.
@@ -112,6 +119,8 @@ fn is_standard_output(path: Path) -> Bool {
   io.is_same_file(path, Operand.standard_output.path()) catch _ { false }
 }
 
+// ## Saving
+
 // Writes what's sent on the outgoing belt.
 pub fn save(destination: Destination) {
   match destination {
@@ -129,7 +138,7 @@ pub fn save(destination: Destination) {
 fn write_in_order(path: Path, add: fn([u8]) fails io.Error) {
   var written = 0
   conveyor.each_batch(:outgoing, batch => {
-    add(batch.bytes[..batch.size])
+    add(batch.contents())
     if written < past_pipe <= written + batch.size { pipes.join_reader(path) }
     written += batch.size
   })
@@ -147,7 +156,7 @@ fn save_file(path: Path, interval: Size = sync_interval) {
   file_changes.save_by_writer(path, (edit writer) => {
     var synced = 0
     conveyor.each_batch(:outgoing, batch => {
-      writer.add(batch.bytes[..batch.size])
+      writer.add(batch.contents())
       if writer.position() - synced >= interval {
         synced = writer.position()
         start_sync(edit writer)

@@ -32,7 +32,8 @@ pub fn block_is_read_back(edit writer: Writer, edit reader: Reader, records: Rec
   batch.grow_to(block.size)
   batch.room(0, block.size).copy_from(block)
   header = chain.open(block[..header_size])
-  batch.add_block(header)
+  batch.keep(header.block_size())
+  batch.list_block(header)
   reader.each_block(batch, found => restored.extend(found.bytes))
   restored == records.bytes and batch.size == block.size and chain == writer.chain
 }
