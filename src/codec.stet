@@ -235,24 +235,6 @@ inline fn Coder.decode_hits(edit self, edit records: [u8], first: Size, end: Siz
   })
 }
 
-// If the two sides' predictors are the same, then decoding a block's payload gives back its
-// records, and they're the same again. Nothing calls this. It's here for its claim.
-pub fn block_comes_back(
-  take encoder: Coder,
-  take decoder: Coder,
-  records: [u8],
-  take buffer: List<u8>,
-) -> Bool {
-  require records.size % record_size == 0, records.size <= max_count * record_size
-  require buffer.size == records.size, encoder.predictor == decoder.predictor
-  claim succeeds and result
-
-  var sender = encoder, receiver = decoder, payload = List<u8>(), restored = buffer
-  sender.encode(records, edit payload)
-  receiver.decode(payload, edit restored)
-  restored == records and receiver.predictor == sender.predictor
-}
-
 inline fn put_surprise(edit codes: List<u8>, hits: Size, surprise: Surprise) {
   claim codes == old codes + surprise_code(hits, surprise)
 

@@ -137,20 +137,3 @@ pub spec fn Chain.first_blocks(self, bytes: [u8], count: Int) -> Blocks? {
   size = before.size + header.block_size()
   if size <= bytes.size { Blocks { headers: before.headers + [header], size, chain } } else { none }
 }
-
-// The reader accepts a block as it was written, and refuses it if one byte of its payload changes.
-// Nothing calls this. It's here for its claim.
-pub fn notices_change(start: Chain, count: Count, payload: [u8], at: Size, byte: u8) -> Bool {
-  require at < payload.size <= u32.max_value(), start.format.allows(count, u32(payload.size))
-  claim succeeds and result == (byte != payload[at])
-
-  var writer = start, reader = start, received = copy payload
-  received[at] = byte
-
-  // A CRC catches every change that is confined to one byte, and not just nearly all of them.
-  proof crc.crc32c_shows_change(0, payload, at, byte)
-
-  header = reader.open(writer.seal(count, payload))
-  header.verify(received) catch _ { return true }
-  false
-}

@@ -20,7 +20,7 @@ import ./access { Access, record_size }
 import ./framing { Count }
 import ./trail { Trail }
 
-part laps, misses, proofs/laps, proofs/misses
+part laps, misses, proofs/predictor, proofs/laps, proofs/misses
 
 const context_bits = 14
 const site_bits = 12
@@ -143,15 +143,6 @@ pub inline fn Predictor.decode(edit self, told: Surprise?) -> Access {
   access = Access { instruction, address }
   @note_surprise(access, surprise.address)
   access
-}
-
-// If the two sides start in the same state, then after any access the decoder has that access, and
-// they're in the same state again. Nothing calls this. It's here for its claim.
-pub fn stays_in_step(start: Predictor, access: Access) -> Bool {
-  claim result
-
-  var encoder = copy start, decoder = copy start
-  decoder.decode(encoder.encode(access)) == access and decoder == encoder
 }
 
 // What `encode` returns for this access.

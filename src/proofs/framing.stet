@@ -1,6 +1,16 @@
-// Why a block that has changed can't pass for a sound one.
+// Why a sound block is accepted, and one that has changed can't pass for it.
 
 part of framing
+
+// A block is accepted as it was sealed, whatever its payload, if the format allows its size.
+// Nothing calls this. It's here for its claim.
+pub fn accepts_sealed(start: Chain, count: Count, payload: [u8]) {
+  require payload.size <= u32.max_value(), start.format.allows(count, u32(payload.size))
+  claim succeeds
+
+  var writer = start, reader = start
+  reader.open(writer.seal(count, payload)).verify(payload)
+}
 
 // What a block was written from, and the byte that one place in it has come to have.
 pub data Change { count: Count, payload: List<u8>, at: Size, byte: u8 }
