@@ -12,11 +12,14 @@ import ./trace_file
 
 fn with_tool(scene: fn()) { scenarios.run(main, autostart: false, scene) }
 
-fn file_of(format: Format, blocks: [[u8]]) -> List<u8> {
+// A trace file that has a block for each of these lists of records, but for any that's empty.
+fn file_of(format: Format, blocks: [List<u8>]) -> List<u8> {
   var file = List<u8>()
   var writer = trace_file.Writer.start(format, piece => file.extend(piece))
   for bytes in blocks {
-    writer.add_block(Records { bytes }, piece => file.extend(piece))
+    if bytes.size > 0 {
+      writer.add_block(Records { bytes }, piece => file.extend(piece))
+    }
   }
 
   writer.finish(piece => file.extend(piece))
@@ -131,8 +134,7 @@ test "each workload is restored byte for byte, and checks the same in both forma
 }
 
 test "any trace is restored, even an empty one" (blocks: List<List<Step>>) with scenarios {
-  records = blocks.map(steps => records_of(accesses_of(steps))).filter(block => block.size > 0)
-  raw = file_of(:raw, records.map(block => block[..]))
+  raw = file_of(:raw, blocks.map(steps => records_of(accesses_of(steps))))
   with_tool(() => {
     expect run_command("compress - small", input: raw) == CommandResult {}
     expect run_command("restore small back") == CommandResult {}
@@ -154,8 +156,7 @@ fn uneven_blocks(workload: Workload) -> List<List<u8>> {
 }
 
 test "blocks of any sizes are restored, from a file or from standard input" with scenarios {
-  records = uneven_blocks(each(:loops, :random))
-  blocks = records.map(block => block[..])
+  blocks = uneven_blocks(each(:loops, :random))
   (raw, small) = (file_of(:raw, blocks), file_of(:compressed, blocks))
   name = each("in", "-")
   with_tool(() => {
@@ -169,7 +170,7 @@ test "blocks of any sizes are restored, from a file or from standard input" with
 
 test "of two damaged blocks, the refusal names the first, however far in it is" with scenarios {
   blocks = uneven_blocks(:loops)
-  file = file_of(:raw, blocks.map(block => block[..]))
+  file = file_of(:raw, blocks)
   number = each(0, 600, 700, 701, 703, blocks.size - 1)
   offset = signature_size + blocks[..number].sum(block => header_size + block.size)
   next = offset + header_size + blocks[number].size
@@ -223,10 +224,10 @@ test "files that are named in the wrong order, or twice, are left alone" with sc
 
 test "an input that's the output's unfinished file is left alone" with scenarios {
   (command, contents) = each(
-    ("compress", six_file(:raw)),
-    ("compress", copy six_file(:raw)[..60]),
-    ("restore", six_file(:compressed)),
-    ("dump", six_file(:raw)),
+    ("compress", file_of(:raw, six_blocks)),
+    ("compress", copy file_of(:raw, six_blocks)[..60]),
+    ("restore", file_of(:compressed, six_blocks)),
+    ("dump", file_of(:raw, six_blocks)),
     ("import", copy "00400000 R 0000550010028fc0\n0040000c W 000055004002dc80\n".bytes),
   )
 
@@ -323,17 +324,16 @@ test "dump writes a heading, a line for each access and what check prints" with 
 
 test "any trace is dumped as the plain version dumps it" (format: Format, steps: List<List<Step>>)
     with scenarios {
-  blocks = steps.map(each => accesses_of(each)).filter(block => block.size > 0)
-  records = blocks.map(block => records_of(block))
+  blocks = steps.map(each => accesses_of(each))
   with_tool(() => {
-    write_file("trace", file_of(format, records.map(block => block[..])))
+    write_file("trace", file_of(format, blocks.map(block => records_of(block))))
     expect run_command("dump trace text") == CommandResult {}
     expect read_file_bytes("text") == dump_of(blocks.flatten()).into_bytes()
   })
 }
 
 test "a damaged trace's dump has the sound blocks, and no closing line" with scenarios {
-  file = file_of(each(Format.all), example_accesses.map(one => records_of([one])).map(it => it[..]))
+  file = file_of(each(Format.all), example_accesses.map(one => records_of([one])))
   last = file.size - header_size - 1
   (damaged, sound) =
     each((with_byte(file, last, ~file[last]), 1), (copy file[..file.size - 1], 2), (file + [0], 2))
@@ -503,7 +503,7 @@ test "whenever a text grows, import saves all that the file held, or else nothin
 
       saved_file = read_file_bytes("out") else []
       if result == CommandResult {} {
-        expect saved_file == raw_file_of(shorter) or saved_file == raw_file_of(longer)
+        expect [shorter, longer].any(whole => saved_file == file_of(:raw, [records_of(whole)]))
       } else {
         expect saved_file == "old".bytes
         is_empty = count == 0 and not is_dump
@@ -528,10 +528,6 @@ const input_changed = CommandResult {
 fn text_of(accesses: [Access], is_dump: Bool) -> Text {
   if is_dump { return dump_of(accesses) }
   accesses.map(one => "{plain_text.line_of(one)}\n").join("")
-}
-
-fn raw_file_of(accesses: [Access]) -> List<u8> {
-  if accesses.is_empty() { file_of(:raw, []) } else { file_of(:raw, [records_of(accesses)]) }
 }
 
 // ## Windows
@@ -581,13 +577,12 @@ test "windows of a generated trace are dumped and restored" with scenarios {
 
 const six_accesses = List.filled_by(6, place => Access { instruction: 4, address: u64(8 * place) })
 
-// A file whose blocks have the accesses at these places among those six.
-fn file_at(format: Format, places: [List<Int>]) -> List<u8> {
-  blocks = places.map(block => records_of(block.map(place => six_accesses[place])))
-  file_of(format, blocks.map(block => block[..]))
+// The records of blocks that have the accesses at these places among those six.
+fn blocks_at(places: [List<Int>]) -> List<List<u8>> {
+  places.map(block => records_of(block.map(place => six_accesses[place])))
 }
 
-fn six_file(format: Format) -> List<u8> { file_at(format, [[0, 1, 2], [3], [4, 5]]) }
+const six_blocks = blocks_at([[0, 1, 2], [3], [4, 5]])
 
 test "a window has the input's blocks, cut down and never merged" with scenarios {
   cases: List<(Str, List<List<Int>>)> = [
@@ -604,11 +599,11 @@ test "a window has the input's blocks, cut down and never merged" with scenarios
 
   with_tool(() => {
     for (options, places) in cases {
-      expect run_command("restore - out {options}", input: six_file(:compressed))
+      expect run_command("restore - out {options}", input: file_of(:compressed, six_blocks))
         == CommandResult {}
-      expect read_file_bytes("out") == file_at(:raw, places)
+      expect read_file_bytes("out") == file_of(:raw, blocks_at(places))
       for format in Format.all {
-        expect run_command("dump - - {options}", input: six_file(format))
+        expect run_command("dump - - {options}", input: file_of(format, six_blocks))
           == CommandResult { stdout: dump_of(places.flatten().map(place => six_accesses[place])) }
       }
     }
@@ -626,7 +621,7 @@ test "a window past the end exits with 2, and leaves nothing that passes for it"
   )
 
   with_tool(() => {
-    write_file("in", six_file(:compressed))
+    write_file("in", file_of(:compressed, six_blocks))
     write_file("kept", "old")
     for command in ["restore", "dump"] {
       expect run_command("{command} in kept {options}") == past_end(6)
@@ -642,7 +637,7 @@ test "a trace that's cut short or changed at any byte is refused, whatever the w
     with scenarios {
   (command, format) = each(("restore", Format.compressed), ("dump", Format.raw))
   options = each("--count 0", "--skip 3 --count 1", "--skip 7")
-  file = six_file(format)
+  file = file_of(format, six_blocks)
   with_tool(() => {
     var damaged: List<List<u8>> = [file + [0]]
     for at, byte in file {
@@ -679,7 +674,7 @@ test "a block that doesn't decode is refused, even after the window" with scenar
 test "a window's numbers are written as for generate" with scenarios {
   (command, option) = (each("restore", "dump"), each("--skip", "--count"))
   with_tool(() => {
-    write_file("in", six_file(:compressed))
+    write_file("in", file_of(:compressed, six_blocks))
     for number in ["0", "3", "+3", "003"] {
       expect run_command("generate out -n {number}") == CommandResult {}
       expect run_command("{command} in out {option} {number}") == CommandResult {}
@@ -696,7 +691,7 @@ test "a window's numbers are written as for generate" with scenarios {
 test "the other commands don't take a window" with scenarios {
   command = each("generate out -n 1", "compress raw out", "check raw", "import text out")
   with_tool(() => {
-    write_file("raw", six_file(:raw))
+    write_file("raw", file_of(:raw, six_blocks))
     write_file("text", example_dump)
     expect run_command(command).exit_code == 0
     expect run_command("{command} --skip 0").exit_code == 2
