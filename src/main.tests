@@ -1,14 +1,17 @@
-// These tests run the real main on a simulated machine.
+// These tests run the real main on a simulated machine. They go by subject, and a helper that
+// only one subject needs stands with it.
 import crc
 import server/scenarios {
   CommandResult, check_all_or_nothing, read_file_bytes, run_command, write_file,
 }
 import sim
 import ./access { Access, record_size }
+import ./framing { Format, Records, header_size, max_count, signature_size }
 import ./plain_text { dump_of }
 import ./samples { Step, accesses_of, generated, records_of }
-import ./framing { Format, Records, header_size, max_count, signature_size }
 import ./trace_file
+
+// ## Shared helpers
 
 fn with_tool(scene: fn()) { scenarios.run(main, autostart: false, scene) }
 
@@ -36,6 +39,107 @@ fn refusal(reason: Str) -> CommandResult {
   CommandResult { exit_code: 1, stderr: "mtrace: the input is refused: {reason}\n" }
 }
 
+fn past_end(length: Int) -> CommandResult {
+  CommandResult {
+    exit_code: 2,
+    stderr: "mtrace: the window reaches past the end of the trace, which has {length} accesses\n",
+  }
+}
+
+const six_accesses = List.filled_by(6, place => Access { instruction: 4, address: u64(8 * place) })
+
+// The records of blocks that have the accesses at these places among those six.
+fn blocks_at(places: [List<Int>]) -> List<List<u8>> {
+  places.map(block => records_of(block.map(place => six_accesses[place])))
+}
+
+const six_blocks = blocks_at([[0, 1, 2], [3], [4, 5]])
+
+// Between them, these fill batches with many blocks, with two, and with one and a part.
+const uneven_counts: List<Int> =
+  List.filled(700, 1) + [max_count, max_count, max_count, 9000, max_count, 1, max_count - 1, 2]
+
+fn uneven_blocks(workload: Workload) -> List<List<u8>> {
+  records = generated(workload, 1, uneven_counts.sum())
+  var at = 0
+  uneven_counts.map(count => {
+    at += count * record_size
+    copy records[at - count * record_size..at]
+  })
+}
+
+const example_accesses = [
+  Access { instruction: 0x40_0000, address: 0x5500_1002_8fc0 },
+  Access { instruction: 0x40_000d, address: 0x5500_4002_dc80 },
+]
+
+const example_dump = """
+  # mtrace text
+  00400000 R 0000550010028fc0
+  0040000c W 000055004002dc80
+  # end, 2 accesses, checksum 3c5416162e2c2eb4
+
+  """
+
+// ## The command line
+
+test "a wrong command line exits with 2, and a missing file with 3" with scenarios {
+  with_tool(() => {
+    expect run_command("").exit_code == 2
+    expect run_command("check").exit_code == 2
+    expect run_command("generate a -n -1").exit_code == 2
+    expect run_command("generate a -w naps").exit_code == 2
+    expect run_command("check x")
+      == CommandResult { exit_code: 3, stderr: "mtrace: \"x\": no such file or folder\n" }
+  })
+}
+
+test "a window's numbers are written as for generate" with scenarios {
+  (command, option) = (each("restore", "dump"), each("--skip", "--count"))
+  with_tool(() => {
+    write_file("in", file_of(:compressed, six_blocks))
+    for number in ["0", "3", "+3", "003"] {
+      expect run_command("generate out -n {number}") == CommandResult {}
+      expect run_command("{command} in out {option} {number}") == CommandResult {}
+    }
+
+    for number in ["", "-1", "1.5", "0x1", "1e0", "1k", "all", "{(1 << 56) + 1}", "9".repeat(20)] {
+      expect run_command("generate out -n {number}").exit_code == 2
+      result = run_command("{command} in out {option} {number}")
+      expect result.exit_code == 2 and result.stderr.contains(option)
+    }
+  })
+}
+
+test "the other commands don't take a window" with scenarios {
+  command = each("generate out -n 1", "compress raw out", "check raw", "import text out")
+  with_tool(() => {
+    write_file("raw", file_of(:raw, six_blocks))
+    write_file("text", example_dump)
+    expect run_command(command).exit_code == 0
+    expect run_command("{command} --skip 0").exit_code == 2
+    expect run_command("{command} --count 1").exit_code == 2
+  })
+}
+
+// ## Generating and checking
+
+test "generate writes the processor's trace for the workload and the seed" with scenarios {
+  (workload, seed) = (each(Workload.all), each(0, 7, u64.max_value()))
+  with_tool(() => {
+    expect run_command("generate raw -w {workload} --seed {seed} -n 50") == CommandResult {}
+    expect read_file_bytes("raw") == file_of(:raw, [generated(workload, seed, 50)])
+  })
+}
+
+test "generate writes exactly the accesses that were asked for" with scenarios {
+  count = each(0, 1, max_count, max_count + 1)
+  with_tool(() => {
+    expect run_command("generate raw -w sweeps -n {count}") == CommandResult {}
+    expect run_command("check raw").stdout.starts_with("raw trace, {count} accesses,")
+  })
+}
+
 test "check counts the accesses, and its checksum ignores how they're cut into blocks"
     with scenarios {
   (first, second) = ("first record".bytes, "other record".bytes)
@@ -48,6 +152,77 @@ test "check counts the accesses, and its checksum ignores how they're cut into b
       == "raw trace, 0 accesses, checksum 0000000000000000\n"
   })
 }
+
+// ## Compressing and restoring
+
+test "each workload is restored byte for byte, and checks the same in both formats" with scenarios {
+  workload = each(Workload.all)
+  with_tool(() => {
+    expect run_command("generate raw -w {workload} -n {max_count + 100}") == CommandResult {}
+    expect run_command("compress raw small") == CommandResult {}
+    expect run_command("restore small back") == CommandResult {}
+    expect read_file_bytes("back") == read_file_bytes("raw")
+    expect run_command("check small").stdout
+      == run_command("check raw").stdout.replace("raw", "compressed")
+  })
+}
+
+test "any trace is restored, even an empty one" (blocks: List<List<Step>>) with scenarios {
+  raw = file_of(:raw, blocks.map(steps => records_of(accesses_of(steps))))
+  with_tool(() => {
+    expect run_command("compress - small", input: raw) == CommandResult {}
+    expect run_command("restore small back") == CommandResult {}
+    expect read_file_bytes("back") == raw
+  })
+}
+
+test "blocks of any sizes are restored, from a file or from standard input" with scenarios {
+  blocks = uneven_blocks(each(:loops, :random))
+  (raw, small) = (file_of(:raw, blocks), file_of(:compressed, blocks))
+  name = each("in", "-")
+  with_tool(() => {
+    for (command, from, to) in [("compress", raw[..], small[..]), ("restore", small[..], raw[..])] {
+      write_file("in", from)
+      expect run_command("{command} {name} out", input: from) == CommandResult {}
+      expect read_file_bytes("out") == copy to
+    }
+  })
+}
+
+// ## Files from earlier builds
+
+// An earlier build saved these files, and printed their summaries. Never make them again, since
+// users have such files too. odd.mtz has stored blocks, uneven ones, every kind of code, and enough
+// instructions and addresses to collide in each of the predictor's tables.
+const saved = embed "saved/"
+
+test "files that an earlier build saved still open" with scenarios {
+  (name, summary) = each(
+    ("empty.mtz", "compressed trace, 0 accesses, checksum 0000000000000000"),
+    ("loops.mtz", "compressed trace, 40000 accesses, checksum ffc54a96fa5dabcd"),
+    ("odd.mtz", "compressed trace, 16368 accesses, checksum c8bddfc1b8b13497"),
+    ("sweeps.mtz", "compressed trace, 100000 accesses, checksum 12d0398fc1c1a575"),
+    ("short.raw", "raw trace, 24 accesses, checksum c0ceeeee0b7f01d8"),
+  )
+
+  with_tool(() => {
+    for (saved_name, bytes) in saved { write_file(saved_name, bytes) }
+    expect run_command("check {name}") == CommandResult { stdout: "{summary}\n" }
+  })
+}
+
+// A raw trace with full blocks is too large to keep, so this has the CRC-32 of the earlier build's.
+test "a saved file is restored to an earlier build's raw file, which still opens" with scenarios {
+  with_tool(() => {
+    for (name, bytes) in saved { write_file(name, bytes) }
+    expect run_command("restore loops.mtz raw") == CommandResult {}
+    expect read_file_bytes("raw").map(raw => crc.crc32(0, raw)) == 0x1045_5551
+    expect run_command("check raw").stdout
+      == "raw trace, 40000 accesses, checksum ffc54a96fa5dabcd\n"
+  })
+}
+
+// ## Damaged traces
 
 test "a refusal says what's wrong, and where" with scenarios {
   file = file_of(:raw, ["first record".bytes])
@@ -94,77 +269,11 @@ test "a block that was dropped, repeated or moved is refused" with scenarios {
   })
 }
 
-test "a wrong command line exits with 2, and a missing file with 3" with scenarios {
+test "a signature that's changed to the other format's is refused" with scenarios {
+  file = with_byte(file_of(:raw, []), signature_size - 1, 'C')
   with_tool(() => {
-    expect run_command("").exit_code == 2
-    expect run_command("check").exit_code == 2
-    expect run_command("generate a -n -1").exit_code == 2
-    expect run_command("generate a -w naps").exit_code == 2
-    expect run_command("check x")
-      == CommandResult { exit_code: 3, stderr: "mtrace: \"x\": no such file or folder\n" }
-  })
-}
-
-test "generate writes the processor's trace for the workload and the seed" with scenarios {
-  (workload, seed) = (each(Workload.all), each(0, 7, u64.max_value()))
-  with_tool(() => {
-    expect run_command("generate raw -w {workload} --seed {seed} -n 50") == CommandResult {}
-    expect read_file_bytes("raw") == file_of(:raw, [generated(workload, seed, 50)])
-  })
-}
-
-test "generate writes exactly the accesses that were asked for" with scenarios {
-  count = each(0, 1, max_count, max_count + 1)
-  with_tool(() => {
-    expect run_command("generate raw -w sweeps -n {count}") == CommandResult {}
-    expect run_command("check raw").stdout.starts_with("raw trace, {count} accesses,")
-  })
-}
-
-test "each workload is restored byte for byte, and checks the same in both formats" with scenarios {
-  workload = each(Workload.all)
-  with_tool(() => {
-    expect run_command("generate raw -w {workload} -n {max_count + 100}") == CommandResult {}
-    expect run_command("compress raw small") == CommandResult {}
-    expect run_command("restore small back") == CommandResult {}
-    expect read_file_bytes("back") == read_file_bytes("raw")
-    expect run_command("check small").stdout
-      == run_command("check raw").stdout.replace("raw", "compressed")
-  })
-}
-
-test "any trace is restored, even an empty one" (blocks: List<List<Step>>) with scenarios {
-  raw = file_of(:raw, blocks.map(steps => records_of(accesses_of(steps))))
-  with_tool(() => {
-    expect run_command("compress - small", input: raw) == CommandResult {}
-    expect run_command("restore small back") == CommandResult {}
-    expect read_file_bytes("back") == raw
-  })
-}
-
-// Between them, these fill batches with many blocks, with two, and with one and a part.
-const uneven_counts: List<Int> =
-  List.filled(700, 1) + [max_count, max_count, max_count, 9000, max_count, 1, max_count - 1, 2]
-
-fn uneven_blocks(workload: Workload) -> List<List<u8>> {
-  records = generated(workload, 1, uneven_counts.sum())
-  var at = 0
-  uneven_counts.map(count => {
-    at += count * record_size
-    copy records[at - count * record_size..at]
-  })
-}
-
-test "blocks of any sizes are restored, from a file or from standard input" with scenarios {
-  blocks = uneven_blocks(each(:loops, :random))
-  (raw, small) = (file_of(:raw, blocks), file_of(:compressed, blocks))
-  name = each("in", "-")
-  with_tool(() => {
-    for (command, from, to) in [("compress", raw[..], small[..]), ("restore", small[..], raw[..])] {
-      write_file("in", from)
-      expect run_command("{command} {name} out", input: from) == CommandResult {}
-      expect read_file_bytes("out") == copy to
-    }
+    expect run_command("check -", input: file)
+      == refusal("a block's header doesn't match its checksum (at byte 8)")
   })
 }
 
@@ -199,116 +308,19 @@ test "a damaged input leaves the output as it was" with scenarios {
   })
 }
 
-test "a signature that's changed to the other format's is refused" with scenarios {
-  file = with_byte(file_of(:raw, []), signature_size - 1, 'C')
+test "a damaged trace's dump has the sound blocks, and no closing line" with scenarios {
+  file = file_of(each(Format.all), example_accesses.map(one => records_of([one])))
+  last = file.size - header_size - 1
+  (damaged, sound) =
+    each((with_byte(file, last, ~file[last]), 1), (copy file[..file.size - 1], 2), (file + [0], 2))
+
   with_tool(() => {
-    expect run_command("check -", input: file)
-      == refusal("a block's header doesn't match its checksum (at byte 8)")
+    result = run_command("dump - -", input: damaged)
+    expect result.exit_code == 1 and result.stdout.lines() == example_dump.lines()[..1 + sound]
   })
 }
 
-test "files that are named in the wrong order, or twice, are left alone" with scenarios {
-  (raw, small) = (file_of(:raw, ["first record".bytes]), file_of(:compressed, []))
-  with_tool(() => {
-    write_file("raw", raw)
-    write_file("small", small)
-    expect run_command("compress small raw")
-      == CommandResult { exit_code: 2, stderr: "mtrace: the input is already a compressed trace\n" }
-    expect run_command("restore raw small")
-      == CommandResult { exit_code: 2, stderr: "mtrace: the input is already a raw trace\n" }
-    expect run_command("compress raw ./raw")
-      == CommandResult { exit_code: 2, stderr: "mtrace: the output would replace the input\n" }
-    expect read_file_bytes("raw") == raw and read_file_bytes("small") == small
-  })
-}
-
-test "an input that's the output's unfinished file is left alone" with scenarios {
-  (command, contents) = each(
-    ("compress", file_of(:raw, six_blocks)),
-    ("compress", copy file_of(:raw, six_blocks)[..60]),
-    ("restore", file_of(:compressed, six_blocks)),
-    ("dump", file_of(:raw, six_blocks)),
-    ("import", copy "00400000 R 0000550010028fc0\n0040000c W 000055004002dc80\n".bytes),
-  )
-
-  unfinished = ".t.mtz.ac8791712bb2681c.saving~"
-  with_tool(() => {
-    write_file(unfinished, contents)
-    expect run_command("{command} {unfinished} t.mtz") == CommandResult {
-      exit_code: 2,
-      stderr: "mtrace: the input is the output's unfinished file, which a save would remove\n",
-    }
-
-    expect read_file_bytes(unfinished) == contents and read_file_bytes("t.mtz") is none
-
-    write_file("copy", contents)
-    expect run_command("{command} {unfinished} other.mtz") == run_command("{command} copy again")
-    expect read_file_bytes("other.mtz") == read_file_bytes("again")
-    expect read_file_bytes(unfinished) == contents
-
-    expect run_command("{command} copy t.mtz") == run_command("{command} copy again")
-    expect read_file_bytes(unfinished) is none
-  })
-}
-
-test "whatever fails, the output is the old file or the whole new one" with scenarios {
-  set_time_limit(120s)
-  command =
-    each("generate out -w sweeps -n 9", "compress raw out", "restore small out", "import text out")
-  with_tool(() => {
-    write_file("raw", file_of(:raw, ["first record".bytes]))
-    write_file("small", file_of(:compressed, ["first record".bytes]))
-    write_file("text", example_dump)
-    write_file("out", file_of(:raw, []))
-    check_all_or_nothing(command, reads: ["check out"])
-  })
-}
-
-// An earlier build saved these files, and printed their summaries. Never make them again, since
-// users have such files too. odd.mtz has stored blocks, uneven ones, every kind of code, and enough
-// instructions and addresses to collide in each of the predictor's tables.
-const saved = embed "saved/"
-
-test "files that an earlier build saved still open" with scenarios {
-  (name, summary) = each(
-    ("empty.mtz", "compressed trace, 0 accesses, checksum 0000000000000000"),
-    ("loops.mtz", "compressed trace, 40000 accesses, checksum ffc54a96fa5dabcd"),
-    ("odd.mtz", "compressed trace, 16368 accesses, checksum c8bddfc1b8b13497"),
-    ("sweeps.mtz", "compressed trace, 100000 accesses, checksum 12d0398fc1c1a575"),
-    ("short.raw", "raw trace, 24 accesses, checksum c0ceeeee0b7f01d8"),
-  )
-
-  with_tool(() => {
-    for (saved_name, bytes) in saved { write_file(saved_name, bytes) }
-    expect run_command("check {name}") == CommandResult { stdout: "{summary}\n" }
-  })
-}
-
-// A raw trace with full blocks is too large to keep, so this has the CRC-32 of the earlier build's.
-test "a saved file is restored to an earlier build's raw file, which still opens" with scenarios {
-  with_tool(() => {
-    for (name, bytes) in saved { write_file(name, bytes) }
-    expect run_command("restore loops.mtz raw") == CommandResult {}
-    expect read_file_bytes("raw").map(raw => crc.crc32(0, raw)) == 0x1045_5551
-    expect run_command("check raw").stdout
-      == "raw trace, 40000 accesses, checksum ffc54a96fa5dabcd\n"
-  })
-}
-
-// ## Text
-
-const example_accesses = [
-  Access { instruction: 0x40_0000, address: 0x5500_1002_8fc0 },
-  Access { instruction: 0x40_000d, address: 0x5500_4002_dc80 },
-]
-
-const example_dump = """
-  # mtrace text
-  00400000 R 0000550010028fc0
-  0040000c W 000055004002dc80
-  # end, 2 accesses, checksum 3c5416162e2c2eb4
-
-  """
+// ## Dumping
 
 test "dump writes a heading, a line for each access and what check prints" with scenarios {
   format = each(Format.all)
@@ -332,23 +344,18 @@ test "any trace is dumped as the plain version dumps it" (format: Format, steps:
   })
 }
 
-test "a damaged trace's dump has the sound blocks, and no closing line" with scenarios {
-  file = file_of(each(Format.all), example_accesses.map(one => records_of([one])))
-  last = file.size - header_size - 1
-  (damaged, sound) =
-    each((with_byte(file, last, ~file[last]), 1), (copy file[..file.size - 1], 2), (file + [0], 2))
+// ## Importing
 
+test "importing a generated trace's dump gives what generate and compress gave" with scenarios {
+  (workload, count) = each((Workload.mixed, 0), (:loops, max_count), (:random, max_count + 100))
   with_tool(() => {
-    result = run_command("dump - -", input: damaged)
-    expect result.exit_code == 1 and result.stdout.lines() == example_dump.lines()[..1 + sound]
-  })
-}
-
-test "to the commands that read traces, text isn't one" with scenarios {
-  command = each("check -", "compress - out", "restore - out", "dump - out")
-  with_tool(() => {
-    expect run_command(command, input: example_dump)
-      == refusal("it doesn't begin like a trace (at byte 0)")
+    expect run_command("generate raw -w {workload} -n {count}") == CommandResult {}
+    expect run_command("compress raw small") == CommandResult {}
+    expect run_command("dump small text") == CommandResult {}
+    expect run_command("import text back") == CommandResult {}
+    expect read_file_bytes("back") == read_file_bytes("small")
+    expect run_command("import text back --raw") == CommandResult {}
+    expect read_file_bytes("back") == read_file_bytes("raw")
   })
 }
 
@@ -450,34 +457,18 @@ test "a heading after an access is a comment" with scenarios {
   })
 }
 
-test "import exits with 2 if it's given a trace" with scenarios {
-  format = each(Format.all)
-  with_tool(() => {
-    expect run_command("import - -", input: file_of(format, []))
-      == CommandResult { exit_code: 2, stderr: "mtrace: the input is already a {format} trace\n" }
-  })
+// ## A text that grows
+
+const most_operations = 40
+
+const input_changed = CommandResult {
+  exit_code: 3,
+  stderr: "mtrace: the input changed while it was being read\n",
 }
 
-test "importing a generated trace's dump gives what generate and compress gave" with scenarios {
-  (workload, count) = each((Workload.mixed, 0), (:loops, max_count), (:random, max_count + 100))
-  with_tool(() => {
-    expect run_command("generate raw -w {workload} -n {count}") == CommandResult {}
-    expect run_command("compress raw small") == CommandResult {}
-    expect run_command("dump small text") == CommandResult {}
-    expect run_command("import text back") == CommandResult {}
-    expect read_file_bytes("back") == read_file_bytes("small")
-    expect run_command("import text back --raw") == CommandResult {}
-    expect read_file_bytes("back") == read_file_bytes("raw")
-  })
-}
-
-test "whatever fails, a dump is the old file or the whole new one" with scenarios {
-  set_time_limit(120s)
-  with_tool(() => {
-    write_file("raw", file_of(:raw, ["first record".bytes]))
-    write_file("out", "old")
-    check_all_or_nothing("dump raw out")
-  })
+fn text_of(accesses: [Access], is_dump: Bool) -> Text {
+  if is_dump { return dump_of(accesses) }
+  accesses.map(one => "{plain_text.line_of(one)}\n").join("")
 }
 
 // The longer text has other accesses from its first line on. So a run can only save the shorter one
@@ -518,26 +509,7 @@ test "whenever a text grows, import saves all that the file held, or else nothin
   })
 }
 
-const most_operations = 40
-
-const input_changed = CommandResult {
-  exit_code: 3,
-  stderr: "mtrace: the input changed while it was being read\n",
-}
-
-fn text_of(accesses: [Access], is_dump: Bool) -> Text {
-  if is_dump { return dump_of(accesses) }
-  accesses.map(one => "{plain_text.line_of(one)}\n").join("")
-}
-
 // ## Windows
-
-fn past_end(length: Int) -> CommandResult {
-  CommandResult {
-    exit_code: 2,
-    stderr: "mtrace: the window reaches past the end of the trace, which has {length} accesses\n",
-  }
-}
 
 test "windows of a generated trace are dumped and restored" with scenarios {
   with_tool(() => {
@@ -574,15 +546,6 @@ test "windows of a generated trace are dumped and restored" with scenarios {
     expect read_file_bytes("long.raw") is none
   })
 }
-
-const six_accesses = List.filled_by(6, place => Access { instruction: 4, address: u64(8 * place) })
-
-// The records of blocks that have the accesses at these places among those six.
-fn blocks_at(places: [List<Int>]) -> List<List<u8>> {
-  places.map(block => records_of(block.map(place => six_accesses[place])))
-}
-
-const six_blocks = blocks_at([[0, 1, 2], [3], [4, 5]])
 
 test "a window has the input's blocks, cut down and never merged" with scenarios {
   cases: List<(Str, List<List<Int>>)> = [
@@ -671,30 +634,88 @@ test "a block that doesn't decode is refused, even after the window" with scenar
   })
 }
 
-test "a window's numbers are written as for generate" with scenarios {
-  (command, option) = (each("restore", "dump"), each("--skip", "--count"))
-  with_tool(() => {
-    write_file("in", file_of(:compressed, six_blocks))
-    for number in ["0", "3", "+3", "003"] {
-      expect run_command("generate out -n {number}") == CommandResult {}
-      expect run_command("{command} in out {option} {number}") == CommandResult {}
-    }
+// ## The wrong input
 
-    for number in ["", "-1", "1.5", "0x1", "1e0", "1k", "all", "{(1 << 56) + 1}", "9".repeat(20)] {
-      expect run_command("generate out -n {number}").exit_code == 2
-      result = run_command("{command} in out {option} {number}")
-      expect result.exit_code == 2 and result.stderr.contains(option)
-    }
+test "files that are named in the wrong order, or twice, are left alone" with scenarios {
+  (raw, small) = (file_of(:raw, ["first record".bytes]), file_of(:compressed, []))
+  with_tool(() => {
+    write_file("raw", raw)
+    write_file("small", small)
+    expect run_command("compress small raw")
+      == CommandResult { exit_code: 2, stderr: "mtrace: the input is already a compressed trace\n" }
+    expect run_command("restore raw small")
+      == CommandResult { exit_code: 2, stderr: "mtrace: the input is already a raw trace\n" }
+    expect run_command("compress raw ./raw")
+      == CommandResult { exit_code: 2, stderr: "mtrace: the output would replace the input\n" }
+    expect read_file_bytes("raw") == raw and read_file_bytes("small") == small
   })
 }
 
-test "the other commands don't take a window" with scenarios {
-  command = each("generate out -n 1", "compress raw out", "check raw", "import text out")
+test "to the commands that read traces, text isn't one" with scenarios {
+  command = each("check -", "compress - out", "restore - out", "dump - out")
   with_tool(() => {
-    write_file("raw", file_of(:raw, six_blocks))
+    expect run_command(command, input: example_dump)
+      == refusal("it doesn't begin like a trace (at byte 0)")
+  })
+}
+
+test "import exits with 2 if it's given a trace" with scenarios {
+  format = each(Format.all)
+  with_tool(() => {
+    expect run_command("import - -", input: file_of(format, []))
+      == CommandResult { exit_code: 2, stderr: "mtrace: the input is already a {format} trace\n" }
+  })
+}
+
+test "an input that's the output's unfinished file is left alone" with scenarios {
+  (command, contents) = each(
+    ("compress", file_of(:raw, six_blocks)),
+    ("compress", copy file_of(:raw, six_blocks)[..60]),
+    ("restore", file_of(:compressed, six_blocks)),
+    ("dump", file_of(:raw, six_blocks)),
+    ("import", copy "00400000 R 0000550010028fc0\n0040000c W 000055004002dc80\n".bytes),
+  )
+
+  unfinished = ".t.mtz.ac8791712bb2681c.saving~"
+  with_tool(() => {
+    write_file(unfinished, contents)
+    expect run_command("{command} {unfinished} t.mtz") == CommandResult {
+      exit_code: 2,
+      stderr: "mtrace: the input is the output's unfinished file, which a save would remove\n",
+    }
+
+    expect read_file_bytes(unfinished) == contents and read_file_bytes("t.mtz") is none
+
+    write_file("copy", contents)
+    expect run_command("{command} {unfinished} other.mtz") == run_command("{command} copy again")
+    expect read_file_bytes("other.mtz") == read_file_bytes("again")
+    expect read_file_bytes(unfinished) == contents
+
+    expect run_command("{command} copy t.mtz") == run_command("{command} copy again")
+    expect read_file_bytes(unfinished) is none
+  })
+}
+
+// ## Kills, power losses and failing disks
+
+test "whatever fails, the output is the old file or the whole new one" with scenarios {
+  set_time_limit(120s)
+  command =
+    each("generate out -w sweeps -n 9", "compress raw out", "restore small out", "import text out")
+  with_tool(() => {
+    write_file("raw", file_of(:raw, ["first record".bytes]))
+    write_file("small", file_of(:compressed, ["first record".bytes]))
     write_file("text", example_dump)
-    expect run_command(command).exit_code == 0
-    expect run_command("{command} --skip 0").exit_code == 2
-    expect run_command("{command} --count 1").exit_code == 2
+    write_file("out", file_of(:raw, []))
+    check_all_or_nothing(command, reads: ["check out"])
+  })
+}
+
+test "whatever fails, a dump is the old file or the whole new one" with scenarios {
+  set_time_limit(120s)
+  with_tool(() => {
+    write_file("raw", file_of(:raw, ["first record".bytes]))
+    write_file("out", "old")
+    check_all_or_nothing("dump raw out")
   })
 }
