@@ -122,6 +122,27 @@ test "the other commands don't take a window" with scenarios {
   })
 }
 
+test "runs that are refused write no file, and leave a generated trace as it was" with scenarios {
+  with_tool(() => {
+    expect run_command("generate t.raw -n 20000 -w chases --seed 7") == CommandResult {}
+    expect run_command("compress t.raw ./t.raw")
+      == CommandResult { exit_code: 2, stderr: "mtrace: the output would replace the input\n" }
+    expect run_command("restore t.raw back.raw")
+      == CommandResult { exit_code: 2, stderr: "mtrace: the input is already a raw trace\n" }
+    expect run_command("dump t.raw - --skip 20001 --count 0")
+      == CommandResult { ..past_end(20000), stdout: "# mtrace text\n" }
+    expect run_command("check -", input: "MTRACE1C") == refusal("it's cut short (at byte 8)")
+    expect run_command("restore missing.mtz t.raw")
+      == CommandResult { exit_code: 3, stderr: "mtrace: \"missing.mtz\": no such file or folder\n" }
+    expect run_command("import - t.mtz", input: "{example_dump}\n".replace("\n", "\r\n"))
+      == refusal("line 5: nothing may follow a dump's closing line")
+
+    expect read_file_bytes("back.raw") is none and read_file_bytes("t.mtz") is none
+    expect run_command("check t.raw")
+      == CommandResult { stdout: "raw trace, 20000 accesses, checksum fa5e3cc68f9a6a0e\n" }
+  })
+}
+
 // ## Generating and checking
 
 test "generate writes the processor's trace for the workload and the seed" with scenarios {
