@@ -1,11 +1,10 @@
 #!/bin/sh
 # Real files come back byte for byte. Cut short or changed, they're refused, and nothing is saved.
 set -eu
+. "$(dirname "$0")/common.sh"
 
 expect_refused() {
-  code=0
-  "$PROGRAM" "$@" 2> message || code=$?
-  [ "$code" = 1 ] || { echo "$*: exit code $code"; exit 1; }
+  expect_exit 1 "$PROGRAM" "$@" 2> message
   grep -q 'the input is refused' message
   [ ! -e output ]
 }
@@ -25,8 +24,7 @@ try_damage() {
   done
 }
 
-"$PROGRAM" generate raw -n 1000000
-"$PROGRAM" compress raw small
+make_traces -n 1000000
 "$PROGRAM" restore small back
 cmp raw back
 
@@ -43,7 +41,8 @@ head -c $((size - 1)) small | "$PROGRAM" restore - - 2> /dev/null | cat > sent
 head -c -16 raw | cmp - sent
 
 # The same goes for a dump, whose closing line is the end.
-"$PROGRAM" dump small text
+"$PROGRAM" dump small dumped
+cmp text dumped
 { cat small; echo; } | "$PROGRAM" dump - - 2> /dev/null | cat > sent
 sed '$d' text | cmp - sent
 expect_refused import sent output

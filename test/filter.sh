@@ -2,6 +2,7 @@
 # README.md's way to filter a trace, run just as it's shown, replaces stores.mtz only if all of its
 # steps succeed.
 set -eu
+. "$(dirname "$0")/common.sh"
 
 # This is the indented block that names stores.mtz.
 awk -v RS= '/^    / && /stores\.mtz/' "$(dirname "$0")/../README.md" > recipe
@@ -11,24 +12,23 @@ ln -s "$PROGRAM" bin/mtrace
 "$PROGRAM" generate - -n 40000 | "$PROGRAM" compress - sound
 "$PROGRAM" generate old -n 5
 
-# Runs the recipe on this trace, and leaves its exit code in `code`. It has to leave no other file.
+# Runs the recipe on this trace. It has to leave no other file.
 filter() {
   cp "$1" work/trace.mtz
   cp old work/stores.mtz
-  code=0
-  (PATH=$PWD/bin:$PATH; cd work; sh ../recipe) 2> message || code=$?
+  attempt env PATH="$PWD/bin:$PATH" sh -c 'cd work && sh ../recipe' 2> message
   [ "$(echo $(ls -A work))" = "stores.mtz trace.mtz" ] || { ls -A work; exit 1; }
   cmp "$1" work/trace.mtz
 }
 
 expect_failure() {
   filter "$1"
-  cmp -s old work/stores.mtz || { echo "$2: stores.mtz was replaced"; exit 1; }
-  [ "$code" != 0 ] || { echo "$2: it didn't fail"; exit 1; }
+  cmp -s old work/stores.mtz || fault "$2: stores.mtz was replaced"
+  [ "$(cat code)" != 0 ] || fault "$2: it didn't fail"
 }
 
 filter sound
-[ "$code" = 0 ]
+expect_code 0 "a sound trace"
 "$PROGRAM" dump sound - | grep ' W ' > expected
 "$PROGRAM" dump work/stores.mtz - | sed '1d;$d' | cmp - expected
 [ "$(wc -l < expected)" = 13509 ]

@@ -1,18 +1,12 @@
 #!/bin/sh
 # A run that's stopped by a signal or a closed pipe ends soon, and leaves no file behind.
 set -eu
+. "$(dirname "$0")/common.sh"
 
 endless=1000000000000
 
-# A run's own streams may lead anywhere, so the script reports by this one.
-exec 4>&2
-
 # Stops the program after a moment. It exits with 143 for SIGTERM, or 137 if it had to be killed.
-expect_stopped() {
-  code=0
-  timeout --preserve-status --kill-after 4 0.3 "$PROGRAM" "$@" || code=$?
-  [ "$code" = 143 ] || { echo "$*: exit code $code" >&4; exit 1; }
-}
+expect_stopped() { expect_exit 143 timeout --preserve-status --kill-after 4 0.3 "$PROGRAM" "$@"; }
 
 mkdir folder
 echo old > folder/kept
@@ -37,9 +31,7 @@ yes '# no accesses' | expect_stopped import - folder/new
 
 # Whatever a command is waiting to write to, it stops without a word. Nothing has `unopened` open.
 # This script holds `unread` open, and the first run fills it.
-"$PROGRAM" generate raw -w random -n 300000
-"$PROGRAM" compress raw small
-"$PROGRAM" dump raw text
+make_traces -w random -n 300000
 mkfifo unopened unread
 exec 3<> unread
 for command in "generate -n $endless" "compress raw" "restore small" "dump small" "import text"; do
@@ -54,16 +46,12 @@ exec 3>&-
 [ "$("$PROGRAM" generate - -n $endless | head -c 8)" = MTRACE1R ]
 
 # A result that couldn't be printed is a failure to write, like any other.
-code=0
-"$PROGRAM" generate - -n 1 | "$PROGRAM" check - > /dev/full 2> message || code=$?
-[ "$code" = 3 ]
+"$PROGRAM" generate - -n 1 | expect_exit 3 "$PROGRAM" check - > /dev/full 2> message
 
 # So is a trace that couldn't be written.
 for command in "generate -n 300000" "compress raw" "restore small" "dump small" "import text"; do
   for output in /dev/full /dev/stdout -; do
-    code=0
-    "$PROGRAM" $command $output > /dev/full 2> message || code=$?
-    [ "$code" = 3 ] || { echo "$command $output: exit code $code"; exit 1; }
+    expect_exit 3 "$PROGRAM" $command $output > /dev/full 2> message
     grep -q 'the disk is full' message
   done
 done

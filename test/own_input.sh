@@ -1,11 +1,10 @@
 #!/bin/sh
 # A run never changes the trace that it's reading, however its input and its output are named.
 set -eu
+. "$(dirname "$0")/common.sh"
 
-"$PROGRAM" generate raw -n 100000
-"$PROGRAM" compress raw small
+make_traces -n 100000
 "$PROGRAM" check raw > summary
-"$PROGRAM" dump raw text
 
 # Each line is an operand that leads to this file, and the redirection that it needs.
 ways_to_read() {
@@ -31,10 +30,9 @@ try() {
     ln -f $file hard_$file
   done
 
-  code=0
-  eval "\"\$PROGRAM\" $line" 2> message || code=$?
+  attempt eval "\"\$PROGRAM\" $line" 2> message
   cmp -s "$original" in || echo "$line: it changed its input"
-  [ "$code" = "$expected" ] || echo "$line: exit code $code"
+  expect_code "$expected" "$line"
 }
 
 # The command refuses to write to its input, and yet it writes to another file in the same way.
@@ -49,16 +47,11 @@ try_all() {
   done
 }
 
-{
-  try_all compress raw small ways_to_write
-  try_all restore small raw ways_to_write
-  try_all dump small text ways_to_write
-  try_all import text small ways_to_write
-  try_all check raw summary ways_to_print
-} > faults
-
-cat faults
-[ ! -s faults ]
+try_all compress raw small ways_to_write
+try_all restore small raw ways_to_write
+try_all dump small text ways_to_write
+try_all import text small ways_to_write
+try_all check raw summary ways_to_print
 
 # What's written to a socket isn't read back from it, so one can be both streams, as under inetd.
 command -v python3 > /dev/null || exit 0

@@ -1,28 +1,23 @@
 #!/bin/sh
 # An output that's a pipe behaves the same way by any name.
 set -eu
+. "$(dirname "$0")/common.sh"
 
-"$PROGRAM" generate raw -n 300000
-"$PROGRAM" compress raw small
-"$PROGRAM" generate random -w random -n 300000
-"$PROGRAM" compress random large
-"$PROGRAM" dump raw text
-"$PROGRAM" dump random random_text
+make_traces -n 300000
+mkdir random
+(cd random; make_traces -w random -n 300000)
 mkfifo pipe
 ln -s pipe link
 
-# Runs a command with the output that this name leads to, which is always `pipe`. Leaves its exit
-# code in `code`.
+# Attempts a command with the output that this name leads to, which is always `pipe`.
 write_to() {
   name=$1
   shift
-  code=0
   case $name in
-    - | /dev/stdout) "$PROGRAM" "$@" "$name" > pipe || code=$? ;;
-    /dev/fd/3) "$PROGRAM" "$@" "$name" 3> pipe || code=$? ;;
-    *) "$PROGRAM" "$@" "$name" || code=$? ;;
+    - | /dev/stdout) attempt "$PROGRAM" "$@" "$name" > pipe ;;
+    /dev/fd/3) attempt "$PROGRAM" "$@" "$name" 3> pipe ;;
+    *) attempt "$PROGRAM" "$@" "$name" ;;
   esac 2> /dev/null
-  echo $code > code
 }
 
 # These have all of a trace's blocks, but not its end.
@@ -43,7 +38,7 @@ try_waiting() {
     cat "$from"
     wait
   } | write_to "$name" "$command" -
-  cmp -s "$expected" early || echo "$command $name: blocks were held back"
+  cmp -s "$expected" early || fault "$command $name: blocks were held back"
 }
 
 # A reader that goes away is a failure to write.
@@ -51,7 +46,7 @@ try_closing() {
   timeout 20 head -c 1 pipe > /dev/null &
   write_to "$@"
   wait
-  [ "$(cat code)" = 3 ] || echo "$*: exit code $(cat code)"
+  expect_code 3 "$*"
 }
 
 for name in - /dev/stdout /dev/fd/3 pipe link; do
@@ -61,11 +56,8 @@ for name in - /dev/stdout /dev/fd/3 pipe link; do
   try_waiting $name import text small_blocks
   try_waiting $name import text_start first_block
   try_closing $name generate -n 1000000
-  try_closing $name compress random
-  try_closing $name restore large
-  try_closing $name dump large
-  try_closing $name import random_text
-done > faults
-
-cat faults
-[ ! -s faults ]
+  try_closing $name compress random/raw
+  try_closing $name restore random/small
+  try_closing $name dump random/small
+  try_closing $name import random/text
+done

@@ -1,10 +1,9 @@
 #!/bin/sh
 # A trace is the same whether it comes from a file, from standard input or through a named pipe.
 set -eu
+. "$(dirname "$0")/common.sh"
 
-"$PROGRAM" generate raw -n 300000
-"$PROGRAM" compress raw small
-"$PROGRAM" dump raw text
+make_traces -n 300000
 mkfifo in out
 
 try_sources() {
@@ -32,15 +31,11 @@ grep -q '^compressed trace, 299999 accesses' summary
 
 # Damage is reported at once, even if the other end of the pipe stays open.
 for name in - /dev/stdin; do
-  code=0
   { head -c 24 raw; head -c 196608 /dev/zero; sleep 2; } |
-    timeout 1.5 "$PROGRAM" check $name 2> /dev/null || code=$?
-  [ "$code" = 1 ]
+    expect_exit 1 timeout 1.5 "$PROGRAM" check $name 2> /dev/null
 
-  code=0
   { printf '400000 R 10\n400001 R 10\n'; sleep 2; } |
-    timeout 1.5 "$PROGRAM" import $name imported 2> /dev/null || code=$?
-  [ "$code" = 1 ]
+    expect_exit 1 timeout 1.5 "$PROGRAM" import $name imported 2> /dev/null
 done
 
 # Two runs that meet on their pipe's CPU do so quietly, and the writer still sees the reader go.

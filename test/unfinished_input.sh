@@ -2,11 +2,10 @@
 # A run never changes or removes its input, even if that's a file that a killed run left. The files'
 # names come from real kills.
 set -eu
+. "$(dirname "$0")/common.sh"
 
-"$PROGRAM" generate raw -n 1000
-"$PROGRAM" compress raw small
+make_traces -n 1000
 "$PROGRAM" check raw > summary
-"$PROGRAM" dump raw text
 
 hidden_in() { LC_ALL=C find "$1" -name '.*' -type f; }
 
@@ -63,10 +62,9 @@ try() {
   case $line in *hard_left*) ln "$left" hard_left ;; esac
   case $line in *hard_output*) ln "$output" "${line##* }" ;; esac
 
-  code=0
-  eval "\"\$PROGRAM\" $line" 2> message || code=$?
+  attempt eval "\"\$PROGRAM\" $line" 2> message
   cmp -s "$from" "$left" || echo "$left, $line: it harmed its input"
-  [ "$code" = "$expected" ] || echo "$left, $line: exit code $code"
+  expect_code "$expected" "$left, $line"
   if [ "$expected" = 2 ]; then
     grep -q "the output's unfinished file" message || echo "$left, $line: it doesn't say why"
     if [ $has_output = no ]; then [ ! -e "$output" ]; else [ "$(cat "$output")" = old ]; fi ||
@@ -101,45 +99,40 @@ try_names() {
   done
 }
 
-{
-  kill_saves plain k 1
-  left=$(hidden_in plain) output=plain/k has_output=yes
-  try_all compress raw small "$ways_to_write" other
-  try_all restore small raw "$ways_to_write" other
-  try_all dump small text "$ways_to_write" '- > other'
-  try_all import text small "$ways_to_write" other
-  try_all check raw summary "$ways_to_print" '> other'
+kill_saves plain k 1
+left=$(hidden_in plain) output=plain/k has_output=yes
+try_all compress raw small "$ways_to_write" other
+try_all restore small raw "$ways_to_write" other
+try_all dump small text "$ways_to_write" '- > other'
+try_all import text small "$ways_to_write" other
+try_all check raw summary "$ways_to_print" '> other'
 
-  # If neither does, nothing shows that they belong together, and the save removes nothing.
-  cp raw "$left"
-  ln -f "$left" hard_left
-  ln -f "$output" other
-  "$PROGRAM" compress hard_left other
-  cmp raw "$left"
-  cmp small other
+# If neither does, nothing shows that they belong together, and the save removes nothing.
+cp raw "$left"
+ln -f "$left" hard_left
+ln -f "$output" other
+"$PROGRAM" compress hard_left other
+cmp raw "$left"
+cmp small other
 
-  # A save that doesn't read the file still clears it away.
-  "$PROGRAM" compress raw plain/k
-  [ "$(ls -A plain)" = k ] || echo "the unfinished file wasn't cleared away"
+# A save that doesn't read the file still clears it away.
+"$PROGRAM" compress raw plain/k
+[ "$(ls -A plain)" = k ] || echo "the unfinished file wasn't cleared away"
 
-  # Saves that overlap each leave a file, and a long name is shortened.
-  number=0
-  for name in k .k 'a b' "$(printf '\377k')" "$(printf 'a%.0s' $(seq 255))" \
-    "a$(printf '\303\251%.0s' $(seq 120))" "${left#*/}"
-  do
-    kill_saves "$((number += 1))" "$name" 2
-    output=$number/$name
-    hidden_in $number | while IFS= read -r left; do
-      try_names
+# Saves that overlap each leave a file, and a long name is shortened.
+number=0
+for name in k .k 'a b' "$(printf '\377k')" "$(printf 'a%.0s' $(seq 255))" \
+  "a$(printf '\303\251%.0s' $(seq 120))" "${left#*/}"
+do
+  kill_saves "$((number += 1))" "$name" 2
+  output=$number/$name
+  hidden_in $number | while IFS= read -r left; do
+    try_names
 
-      # The same name in another folder is another output, and so is one that's nearly the same.
-      mkdir -p elsewhere
-      for another in "elsewhere/$name" "${output%?}x"; do
-        "$PROGRAM" compress "$left" "$another" || echo "$left: $another was refused"
-      done
+    # The same name in another folder is another output, and so is one that's nearly the same.
+    mkdir -p elsewhere
+    for another in "elsewhere/$name" "${output%?}x"; do
+      "$PROGRAM" compress "$left" "$another" || echo "$left: $another was refused"
     done
   done
-} > faults
-
-cat faults
-[ ! -s faults ]
+done

@@ -1,27 +1,27 @@
 #!/bin/sh
 # A window has the lines that `tail` and `head` would give, from a file or a pipe.
 set -eu
+. "$(dirname "$0")/common.sh"
 
 length=100000
-"$PROGRAM" generate raw -n $length
-"$PROGRAM" compress raw small
-"$PROGRAM" dump raw - | grep -v '^#' > lines
+make_traces -n $length
+grep -v '^#' text > lines
 
 # These begin and end on each side of a block's edge, which comes every 16384 accesses.
 while read -r skip count; do
   window="--skip $skip --count $count"
-  "$PROGRAM" dump small text $window
+  "$PROGRAM" dump small part $window
   tail -n +$((skip + 1)) lines | head -n "$count" > expected
-  sed '1d;$d' text | cmp - expected
+  sed '1d;$d' part | cmp - expected
 
-  "$PROGRAM" dump - - $window < raw | cmp - text
-  dd if=small bs=1001 status=none | "$PROGRAM" dump - - $window | cmp - text
+  "$PROGRAM" dump - - $window < raw | cmp - part
+  dd if=small bs=1001 status=none | "$PROGRAM" dump - - $window | cmp - part
 
   # README.md has these two ways to save a window as a compressed trace.
   "$PROGRAM" restore small - $window | "$PROGRAM" compress - cut
-  "$PROGRAM" dump cut - | cmp - text
+  "$PROGRAM" dump cut - | cmp - part
   "$PROGRAM" dump raw - $window | "$PROGRAM" import - imported
-  "$PROGRAM" dump imported - | cmp - text
+  "$PROGRAM" dump imported - | cmp - part
 done <<END
 0 $length
 0 16384
@@ -36,13 +36,9 @@ END
 expect_unfinished() {
   expected=$1 reader=$2
   shift 2
-  code=0
-  "$PROGRAM" "$@" > sent 2> message || code=$?
-  [ "$code" = "$expected" ] || { echo "$*: exit code $code"; exit 1; }
-
-  code=0
-  "$PROGRAM" "$reader" sent output 2> /dev/null || code=$?
-  [ "$code" = 1 ] && [ ! -e output ]
+  expect_exit "$expected" "$PROGRAM" "$@" > sent 2> message
+  expect_exit 1 "$PROGRAM" "$reader" sent output 2> /dev/null
+  [ ! -e output ]
 }
 
 for commands in "compress restore" "import dump"; do
