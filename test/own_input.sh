@@ -4,54 +4,25 @@ set -eu
 . "$(dirname "$0")/common.sh"
 
 make_traces -n 100000
-"$PROGRAM" check raw > summary
+. "$(dirname "$0")/ways.sh"
 
-# Each line is an operand that leads to this file, and the redirection that it needs.
-ways_to_read() {
-  printf '%s\n' "$1" "./$1" "link_$1" "hard_$1"
-  printf '%s\n' "- < $1" "- <> $1" "/dev/stdin < $1" "/dev/fd/3 3< $1"
-}
-
-ways_to_print() { printf '%s\n' ">> $1" "1<> $1" ">> hard_$1"; }
-
-ways_to_write() {
-  printf '%s\n' "$1" "./$1" "link_$1" "/dev/stdout >> $1"
-  ways_to_print "$1" | sed 's/^/- /'
-}
-
-# Runs the command line on a new `in` and an empty `out`. It has to exit with this code, and leave
-# `in` as it was.
-try() {
-  original=$1 expected=$2 line=$3
-  cp "$original" in
-  : > out
-  for file in in out; do
-    ln -sf $file link_$file
-    ln -f $file hard_$file
+# The command writes to another file in the very ways that it refuses for its input. A hard link is
+# left out, since a save replaces it, and nothing reaches the file's other names.
+writes_another() (
+  start=$1 from=$2 to=$3 ways=$4
+  $ways | grep -vxF '"$hard_output"' | while read -r writing; do
+    : > other
+    ln -f other also_other
+    expect_written "$to" "$from" in "$start $writing"
   done
+)
 
-  attempt eval "\"\$PROGRAM\" $line" 2> message
-  cmp -s "$original" in || echo "$line: it changed its input"
-  expect_code "$expected" "$line"
-}
+# It makes no difference that a file has another name.
+touch in
+ln in also_in
 
-# The command refuses to write to its input, and yet it writes to another file in the same way.
-try_all() {
-  command=$1 from=$2 to=$3 ways=$4
-  ways_to_read in | while read -r input; do
-    $ways in | while read -r output; do try "$from" 2 "$command $input $output"; done
-    $ways out | while read -r output; do
-      try "$from" 0 "$command $input $output"
-      cmp -s "$to" out || echo "$line: wrong output"
-    done
-  done
-}
-
-try_all compress raw small ways_to_write
-try_all restore small raw ways_to_write
-try_all dump small text ways_to_write
-try_all import text small ways_to_write
-try_all check raw summary ways_to_print
+each_command refuses_output "would replace the input" in in
+each_command writes_another
 
 # What's written to a socket isn't read back from it, so one can be both streams, as under inetd.
 command -v python3 > /dev/null || exit 0
