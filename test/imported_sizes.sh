@@ -1,5 +1,6 @@
 #!/bin/sh
-# Imported sweeps take the sizes that README.md gives, and come back even if they hardly shrink.
+# Imported traces that the predictor handles badly take the sizes that README.md gives under "Traces
+# that shrink less", and still come back. large.sh has the sizes of the generated workloads.
 set -eu
 
 # Two instructions take turns to read distant arrays. The first is at 400000.
