@@ -20,8 +20,7 @@ None.
 12. A run never changes or removes its input. It exits with 2 if the output is the input's file, whether by a name, a link or a redirected stream.
 
 ## Other rules
-- An access is an instruction's address, whether it's a store, and the address accessed. It has no width or time.
-- Without a window, `restore` gives back the very bytes that `compress` was given. A raw trace with tiny blocks is slow and hardly shrinks, so other programs should write text.
+- `compress` never merges blocks, so a raw trace with tiny blocks is slow and hardly shrinks.
 - `compress` refuses a trace that's already compressed, `restore` one that's raw, and `import` anything that begins with either signature. These exit with 2.
 - A dump's heading and closing line may end with a carriage return and a line feed, and the lines between them may be written in any way that `import` takes.
 - If anything follows a dump's closing line, even a blank line, the line at fault is the one that follows. No line is named if the closing line is missing, or if a text has no accesses.
