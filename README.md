@@ -170,7 +170,7 @@ These are for 100 million accesses, which take 1.2 GB raw. Each time is the best
 | mixed | all of those, and hash lookups | 2.2 MB | 0.5 s | 0.2 s | 0.2 s | 0.5 s |
 | random | random bits | 1.2 GB | 0.6 s | 2.0 s | 1.1 s | 1.3 s |
 
-A billion mixed accesses go through either of the pipelines above in 3.6 s. Memory stays at 13 to 16 MB for a compressed trace, 9 MB of which is the predictor, and at about 4 MB for a raw one.
+A billion mixed accesses go through either of the pipelines under "Compressing a trace" in 3.6 s. Memory stays at 13 to 16 MB for a compressed trace, 9 MB of which is the predictor, and at about 4 MB for a raw one.
 
 Text takes 28 bytes an access. For 100 million mixed accesses, `dump` takes 1.8 s into a pipe that `cat` reads, and `import` takes 2.4 s from a file. For random ones they take 3.9 s and 3.6 s. Mixed accesses that aren't laid out as in a dump take 4.3 s to import. A window of a million takes 0.2 s to dump from the mixed trace, and 1.2 s from the random one.
 
